@@ -1,0 +1,51 @@
+// What one slot holds, and how it's laid out in its file:
+//
+//   4 bytes   "SLOT"
+//   4 bytes   the CRC-32C of the rest, big-endian
+//   the rest  the Profile, in the library's binary format
+//
+// The checksum covers the generation and the state as well as the settings, so a torn write can't
+// pair one profile's confirmation with another's settings.
+import bytes { Bytes }
+import crc
+import ./generations { Generation }
+
+const magic = "SLOT"
+const header_size = 8
+
+pub type BootLimit = Int where it >= 1, "has to be at least 1"
+
+// A trial whose boots are all used is still running its last one, and can be confirmed.
+pub data Trial { boots_used: Int, boots_allowed: BootLimit } where 0 <= boots_used <= boots_allowed
+
+pub type State =
+  | trial(Trial)
+  | confirmed
+  | expired  // Its boots ran out, and the device has been started without it.
+
+pub data Profile { generation: Generation, state: State, settings: List<u8> }
+
+pub Profile is Bytes { is_saved = true }
+
+// A damaged slot is known to hold nothing of use. An unreadable one may be fine.
+pub type Slot = empty | damaged | unreadable(reason: Text) | holds(Profile)
+
+pub fn encode(profile: Profile) -> List<u8> {
+  body = bytes.encode(profile)
+  concat([magic, crc.crc32c(0, body).be_bytes(), body])
+}
+
+pub fn decode(contents: [u8]) -> Slot {
+  if contents.size <= header_size or not contents.starts_with(magic) { return :damaged }
+  body = contents[header_size..]
+  if contents.be32(magic.size) != crc.crc32c(0, body) { return :damaged }
+
+  // The write was whole, so this may be the work of a later version.
+  profile = bytes.try_decode<Profile>(body) else return :unreadable("its format is unknown")
+  :holds(profile)
+}
+
+// A slot that was written whole reads back as the same profile.
+pub proof fn reads_back(profile: Profile) {
+  claim decode(encode(profile)) is :holds(found) and found == profile
+}
