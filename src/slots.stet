@@ -1,0 +1,113 @@
+// The store's rules. They look at the two slots and say what to write, and touch no files.
+import ./generations
+import ./slot { BootLimit, Profile, Slot, Trial }
+
+pub type Side = a | b
+
+pub fn Side.other(self) -> Side {
+  if self is :a { :b } else { :a }
+}
+
+pub data Slots { a: Slot, b: Slot }
+
+// A profile, and the slot that it's in or is to be written to.
+pub data Entry { side: Side, profile: Profile }
+
+pub type Refusal = unreadable(Side, reason: Text)
+
+pub fn Slots.at(self, side: Side) -> read Slot {
+  match side {
+    :a => @a
+    :b => @b
+  }
+}
+
+fn Slots.entry(self, side: Side) -> Entry? {
+  :holds(profile) = @at(side) else return none
+  Entry { side, profile }
+}
+
+// The store never writes two generations that tie, but if it finds them, slot a always wins.
+fn newer_of(take a: Entry?, take b: Entry?) -> Entry? {
+  some(in_a) = a else return b
+  some(in_b) = b else return a
+  if generations.is_newer(in_b.profile.generation, in_a.profile.generation) { b } else { a }
+}
+
+fn Slots.newest(self) -> Entry? { newer_of(@entry(:a), @entry(:b)) }
+
+fn Slots.confirmed_entry(self, side: Side) -> Entry? {
+  entry = try @entry(side)
+  if entry.profile.state is :confirmed { entry } else { none }
+}
+
+pub fn Slots.last_confirmed(self) -> Entry? {
+  claim (result is none) == (not is_confirmed(@a) and not is_confirmed(@b))
+  claim if result is some(last) {
+    @at(last.side) is :holds(held) and held == last.profile and held.state is :confirmed
+  }
+
+  claim if result is some(last) and @at(last.side.other()) is :holds(rival) {
+    rival.state is not :confirmed
+      or not generations.is_newer(rival.generation, last.profile.generation)
+  }
+
+  newer_of(@confirmed_entry(:a), @confirmed_entry(:b))
+}
+
+// A slot that can't be read may hold the last confirmed profile.
+fn Slots.check_readable(self) {
+  if @a is :unreadable(reason) { fail Refusal.unreadable(:a, reason) }
+  if @b is :unreadable(reason) { fail Refusal.unreadable(:b, reason) }
+}
+
+// Returns the write that puts these settings on trial, in place of any earlier trial.
+pub fn Slots.stage(self, take settings: List<u8>, boots: BootLimit) -> Entry {
+  claim fails == (@a is :unreadable(_) or @b is :unreadable(_))
+  claim if succeeds { spares_last_confirmed(self, result) }
+  claim if succeeds { after(self, result).newest() == result }
+  claim if succeeds { result.profile.settings == old settings }
+  claim if succeeds {
+    result.profile.state is :trial(trial) and trial.boots_used == 0 and trial.boots_allowed == boots
+  }
+
+  @check_readable()
+  side = @side_to_stage()
+  state = slot.State.trial(Trial { boots_used: 0, boots_allowed: boots })
+  Entry { side, profile: Profile { generation: @generation_for(side), state, settings } }
+}
+
+// Until something is confirmed, each trial replaces the one before, so that an abandoned trial
+// can't come back when its successor is damaged.
+fn Slots.side_to_stage(self) -> Side {
+  if @last_confirmed() is some(last) { last.side.other() } else { @newest()?.side else :a }
+}
+
+fn Slots.generation_for(self, side: Side) -> generations.Generation {
+  latest = @newest()?.profile.generation else return generations.first
+  :holds(kept) = @at(side.other()) else return generations.next(latest)
+  generations.for_save(latest, kept.generation)
+}
+
+// The terms that the claims use.
+
+spec fn is_confirmed(held: Slot) -> Bool { held is :holds(profile) and profile.state is :confirmed }
+
+spec fn replaced(slots: Slots, side: Side, held: Slot) -> Slots {
+  if side is :a { Slots { a: held, b: slots.b } } else { Slots { a: slots.a, b: held } }
+}
+
+spec fn after(slots: Slots, write: Entry) -> Slots {
+  replaced(slots, write.side, :holds(write.profile))
+}
+
+spec fn after_torn(slots: Slots, write: Entry) -> Slots { replaced(slots, write.side, :damaged) }
+
+// The write is to the other slot, and whether it's finished or torn, the same profile is the last
+// confirmed one.
+spec fn spares_last_confirmed(slots: Slots, write: Entry) -> Bool {
+  last = slots.last_confirmed()
+  last?.side != write.side
+    and after(slots, write).last_confirmed() == last
+    and after_torn(slots, write).last_confirmed() == last
+}
