@@ -1,0 +1,21 @@
+// Steps for the tests that run the real main on a simulated machine. Its store is in dev/.
+import server/scenarios { CommandResult, run_command, write_file }
+import ./slot
+
+pub fn profiles(arguments: Str) -> CommandResult { run_command("dev {arguments}") }
+
+pub fn status() -> Text { profiles("status").stdout }
+
+pub fn stage(settings: Str, boots: Int) {
+  expect run_command("dev stage - --boots {boots}", input: settings).exit_code == 0
+}
+
+// Writes a slot's file directly, for a state that would take too long to reach.
+pub fn plant_confirmed(name: Str, generation: u32, settings: Str) {
+  profile = slot.Profile { generation, state: :confirmed, settings: settings.bytes }
+  write_file("dev/{name}", slot.encode(profile))
+}
+
+pub fn refused(message: Str) -> CommandResult {
+  CommandResult { exit_code: 1, stderr: "profiles: {message}\n" }
+}
