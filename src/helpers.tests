@@ -10,6 +10,9 @@ pub fn stage(settings: Str, boots: Int) {
   expect run_command("dev stage - --boots {boots}", input: settings).exit_code == 0
 }
 
+// Boots, and returns the settings that were handed over.
+pub fn boot() -> Text { profiles("boot").stdout }
+
 // Writes a slot's file directly, for a state that would take too long to reach.
 pub fn plant_confirmed(name: Str, generation: u32, settings: Str) {
   profile = slot.Profile { generation, state: :confirmed, settings: settings.bytes }

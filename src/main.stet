@@ -14,12 +14,19 @@ claim before store.save(_, write) {
 
 claim never uses files except [files.read, store.save, io.make_folders, io.lock, io.sync]
 
+// What a boot hands over is the settings that the store chose, once the store has finished.
+claim before io.write_stdout(output) {
+  store.boot never called
+    or (last store.boot returned startup and startup.chosen?.profile.settings == output)
+}
+
 // Keeps a device's settings in two slots in the folder DIR. A new profile is tried for a few boots,
 // and the device goes back to the last confirmed one unless it's confirmed.
 data Options { folder: cli.File, command: Command }
 
 type Command =
   | stage(file: cli.FileOrDash, Stage)  // put the settings in FILE on trial
+  | boot                                // start the device: print the settings that it should use
   | status                              // show what each slot holds
 
 data Stage {
@@ -37,12 +44,24 @@ fn run(options: Options) -> List<u8> {
       settings = io.reader_or_stdin(file.path()).read_all()
       messages.staged(store.stage(folder, settings, stage.boots)).into_bytes()
     }
+    :boot => run_boot(folder)
     :status => messages.status(store.inspect(folder)).into_bytes()
   }
 }
 
+// Standard output is for the settings alone, so the report goes to standard error.
+fn run_boot(folder: Path) -> List<u8> {
+  startup = store.boot(folder)
+  for line in messages.boot_report(startup) { log(line) }
+  chosen = startup.chosen else fail slots.Refusal.nothing_to_boot
+  chosen.profile.settings
+}
+
+fn log(message: Str) { Log.line("profiles: {system.unquoted_line(message)}") }
+
 fn report_error(exit_code: u8, message: Str) -> u8 {
-  io.report(exit_code, "profiles: {system.unquoted_line(message)}")
+  log(message)
+  exit_code
 }
 
 fn main() -> u8 {

@@ -1,6 +1,8 @@
 // These tests run the real main on a simulated machine.
-import server/scenarios { CommandResult, main_host, read_file_bytes, run_command, start_command }
-import ./helpers { plant_confirmed, profiles, refused, stage, status }
+import server/scenarios {
+  CommandResult, main_host, read_file_bytes, run_command, set_disk_fault, start_command, write_file,
+}
+import ./helpers { boot, plant_confirmed, profiles, refused, stage, status }
 
 fn on_device(scene: fn()) {
   scenarios.run(main, autostart: false, files: [("new.conf", "wifi=on\n")], scene)
@@ -36,6 +38,76 @@ test "a slot that can't be read stops staging" with scenarios {
 
     main_host().edit_disk(disk => { disk.denied = [] })
     expect status() == "slot a: generation 1, superseded\nslot b: generation 2, confirmed\n"
+  })
+}
+
+fn booted(settings: Str, report: [Str]) -> CommandResult {
+  CommandResult { stdout: settings, stderr: report.map(line => "profiles: {line}\n").join("") }
+}
+
+test "a trial gets its boots, and then the device falls back" with scenarios {
+  on_device(() => {
+    plant_confirmed("slot-a", 1, "good")
+    stage("risky", boots: 2)
+    expect profiles("boot")
+      == booted("risky", ["booting generation 2, on trial, 1 of 2 boots used"])
+    expect profiles("boot")
+      == booted("risky", ["booting generation 2, on trial, 2 of 2 boots used"])
+    expect profiles("boot") == booted("good", [
+      "generation 2 has used up its trial boots",
+      "booting generation 1, confirmed",
+    ])
+    expect profiles("boot") == booted("good", ["booting generation 1, confirmed"])
+    expect status()
+      == "slot a: generation 1, confirmed\nslot b: generation 2, expired without being confirmed\n"
+  })
+}
+
+test "a half-written slot is passed over" with scenarios {
+  on_device(() => {
+    plant_confirmed("slot-a", 1, "good")
+    stage("risky", boots: 2)
+    whole = read_file_bytes("dev/slot-b") else panic("it was just staged")
+    for size in 0..whole.size {
+      write_file("dev/slot-b", whole[..size])
+      expect profiles("boot")
+        == booted("good", ["slot b is damaged", "booting generation 1, confirmed"])
+    }
+  })
+}
+
+test "a trial whose boot can't be counted isn't handed over" with scenarios {
+  on_device(() => {
+    plant_confirmed("slot-a", 1, "good")
+    stage("risky", boots: 1)
+    set_disk_fault(:full)
+    result = profiles("boot")
+    expect result.exit_code == 0 and result.stdout == "good"
+    expect result.stderr.contains("the trial was skipped, because this boot couldn't be recorded")
+
+    set_disk_fault(:ok)
+    expect boot() == "risky"
+  })
+}
+
+test "a slot that can't be read doesn't stop a boot" with scenarios {
+  on_device(() => {
+    plant_confirmed("slot-a", 1, "good")
+    stage("risky", boots: 1)
+    main_host().edit_disk(disk => { disk.denied = ["dev/slot-b"] })
+    expect profiles("boot") == booted("good", [
+      "slot b can't be read: \"dev/slot-b\": access is denied",
+      "booting generation 1, confirmed",
+    ])
+  })
+}
+
+test "a first trial has nothing to fall back to" with scenarios {
+  on_device(() => {
+    stage("first", boots: 1)
+    expect boot() == "first"
+    expect boot() == ""
+    expect profiles("boot") == refused("there's no confirmed profile to boot")
   })
 }
 

@@ -1,9 +1,31 @@
 // The wording of what the command prints.
 import ./slot { Profile }
 import ./slots { Entry, Refusal, Side, Slots }
+import ./store { Startup }
 
 pub fn staged(entry: Entry) -> Text {
   "staged in slot {entry.side.name}: {describe_profile(entry.profile)}\n"
+}
+
+// Returns a line for each thing that went wrong, and one for the profile that was chosen.
+pub fn boot_report(startup: Startup) -> List<Text> {
+  var lines = List<Text>()
+  for side in Side.all {
+    match startup.found.at(side) {
+      :damaged => lines.push("slot {side.name} is damaged")
+      :unreadable(why) => lines.push("slot {side.name} can't be read: {why}")
+      :empty | :holds(_) => {}
+    }
+  }
+
+  if startup.write_failure is some(e) {
+    lines.push("the trial was skipped, because this boot couldn't be recorded: {e}")
+  } else if startup.found.record_boot() is some(write) and write.profile.state is :expired {
+    lines.push("generation {write.profile.generation} has used up its trial boots")
+  }
+
+  if startup.chosen is some(entry) { lines.push("booting {describe_profile(entry.profile)}") }
+  lines
 }
 
 pub fn status(found: Slots) -> Text {
@@ -13,6 +35,7 @@ pub fn status(found: Slots) -> Text {
 pub fn refusal(reason: Refusal) -> Text {
   match reason {
     :unreadable(side, why) => "nothing was changed, because slot {side.name} can't be read: {why}"
+    :nothing_to_boot => "there's no confirmed profile to boot"
   }
 }
 

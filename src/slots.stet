@@ -13,7 +13,7 @@ pub data Slots { a: Slot, b: Slot }
 // A profile, and the slot that it's in or is to be written to.
 pub data Entry { side: Side, profile: Profile }
 
-pub type Refusal = unreadable(Side, reason: Text)
+pub type Refusal = unreadable(Side, reason: Text) | nothing_to_boot
 
 pub fn Slots.at(self, side: Side) -> read Slot {
   match side {
@@ -89,7 +89,53 @@ fn Slots.generation_for(self, side: Side) -> generations.Generation {
   generations.for_save(latest, kept.generation)
 }
 
+// Returns the write that a boot starts with, if a profile is on trial. It counts the boot, or if
+// none is left, it marks the trial as expired, so that it can't be confirmed afterward.
+pub fn Slots.record_boot(self) -> Entry? {
+  claim (result is not none) == (@newest()?.profile.state is some(:trial(_)))
+  claim if result is some(write) {
+    spares_last_confirmed(self, write) and is_update(self, write)
+  }
+
+  claim if result is some(write) and @newest()?.profile.state is some(:trial(was)) {
+    if was.boots_used < was.boots_allowed {
+      write.profile.state is :trial(now)
+        and now.boots_used == was.boots_used + 1
+        and now.boots_allowed == was.boots_allowed
+    } else {
+      write.profile.state is :expired
+    }
+  }
+
+  var entry = try @newest()
+  :trial(trial) = entry.profile.state else return none
+  entry.profile.state = if trial.boots_used < trial.boots_allowed {
+    :trial(Trial { ..trial, boots_used: trial.boots_used + 1 })
+  } else {
+    :expired
+  }
+
+  entry
+}
+
 // The terms that the claims use.
+
+// Whether either slot has a trial that may boot again.
+pub spec fn has_boots_left(slots: Slots) -> Bool { may_boot(slots.a) or may_boot(slots.b) }
+
+spec fn may_boot(held: Slot) -> Bool {
+  held is :holds(profile)
+    and profile.state is :trial(trial)
+    and trial.boots_used < trial.boots_allowed
+}
+
+// The write changes nothing but the state of the newest profile.
+spec fn is_update(slots: Slots, write: Entry) -> Bool {
+  slots.newest() is some(newest)
+    and write.side == newest.side
+    and write.profile.generation == newest.profile.generation
+    and write.profile.settings == newest.profile.settings
+}
 
 spec fn is_confirmed(held: Slot) -> Bool { held is :holds(profile) and profile.state is :confirmed }
 

@@ -17,6 +17,38 @@ pub fn stage(folder: Path, take settings: List<u8>, boots: BootLimit) -> Entry {
   write
 }
 
+// What a boot found, the profile that it chose, and why it couldn't write, if it couldn't.
+pub data Startup { found: Slots, chosen: Entry?, write_failure: io.Error? = none }
+
+// A slot that can't be read or written doesn't fail a boot, since the device has to start.
+pub fn boot(folder: Path) -> Startup {
+  claim if fails { io.lock failed }
+  claim if succeeds { last load returned found and found == result.found }
+
+  // It chooses the last confirmed profile, or else a trial whose boot it has counted on disk.
+  claim if succeeds and result.chosen != result.found.last_confirmed() {
+    result.chosen == result.found.record_boot()
+      and any save(into, write) returned _ { into == folder and write == result.chosen }
+  }
+
+  // A slot that's half written or has used up its boots is never chosen.
+  claim if succeeds and not slots.has_boots_left(result.found) {
+    result.chosen == result.found.last_confirmed()
+  }
+
+  // A trial gets each of its boots, unless the disk refuses to count it.
+  claim if succeeds and save never failed and result.found.record_boot() is some(write) {
+    write.profile.state is :expired or result.chosen == write
+  }
+
+  _lock = io.lock("{folder}/")
+  found = load(folder)
+  fallback = found.last_confirmed()
+  write = found.record_boot() else return Startup { found, chosen: fallback }
+  save(folder, write) catch e { return Startup { found, chosen: fallback, write_failure: e } }
+  Startup { found, chosen: if write.profile.state is :trial(_) { write } else { fallback } }
+}
+
 pub fn inspect(folder: Path) -> Slots {
   _lock = io.lock("{folder}/", shared: true)
   load(folder)
