@@ -13,6 +13,11 @@ pub fn stage(settings: Str, boots: Int) {
 // Boots, and returns the settings that were handed over.
 pub fn boot() -> Text { profiles("boot").stdout }
 
+pub fn confirm(generation: u32) {
+  expect profiles("confirm {generation}")
+    == CommandResult { stdout: "generation {generation} is confirmed\n" }
+}
+
 // Writes a slot's file directly, for a state that would take too long to reach.
 pub fn plant_confirmed(name: Str, generation: u32, settings: Str) {
   profile = slot.Profile { generation, state: :confirmed, settings: settings.bytes }

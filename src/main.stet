@@ -1,6 +1,7 @@
 import cli
 import io
 import system
+import ./generations { Generation }
 import ./messages
 import ./slot { BootLimit }
 import ./slots
@@ -13,6 +14,13 @@ claim before store.save(_, write) {
 }
 
 claim never uses files except [files.read, store.save, io.make_folders, io.lock, io.sync]
+
+// A profile is saved as confirmed only if the rule for confirming has approved that very write.
+claim before store.save(_, write) {
+  if write.profile.state is :confirmed {
+    last slots.Slots.confirm returned approved and approved == write
+  }
+}
 
 // What a boot hands over is the settings that the store chose, once the store has finished.
 claim before io.write_stdout(output) {
@@ -27,6 +35,7 @@ data Options { folder: cli.File, command: Command }
 type Command =
   | stage(file: cli.FileOrDash, Stage)  // put the settings in FILE on trial
   | boot                                // start the device: print the settings that it should use
+  | confirm(generation: Generation)     // make the trial that was booted permanent
   | status                              // show what each slot holds
 
 data Stage {
@@ -45,6 +54,10 @@ fn run(options: Options) -> List<u8> {
       messages.staged(store.stage(folder, settings, stage.boots)).into_bytes()
     }
     :boot => run_boot(folder)
+    :confirm(generation) => {
+      store.confirm(folder, generation)
+      "generation {generation} is confirmed\n".bytes
+    }
     :status => messages.status(store.inspect(folder)).into_bytes()
   }
 }

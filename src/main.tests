@@ -2,7 +2,7 @@
 import server/scenarios {
   CommandResult, main_host, read_file_bytes, run_command, set_disk_fault, start_command, write_file,
 }
-import ./helpers { boot, plant_confirmed, profiles, refused, stage, status }
+import ./helpers { boot, confirm, plant_confirmed, profiles, refused, stage, status }
 
 fn on_device(scene: fn()) {
   scenarios.run(main, autostart: false, files: [("new.conf", "wifi=on\n")], scene)
@@ -111,11 +111,65 @@ test "a first trial has nothing to fall back to" with scenarios {
   })
 }
 
+test "a trial can be confirmed during its last boot, and then stays" with scenarios {
+  on_device(() => {
+    plant_confirmed("slot-a", 1, "good")
+    stage("better", boots: 1)
+    expect boot() == "better"
+    confirm(2)
+    confirm(2)
+    for _ in 0..3 { expect boot() == "better" }
+    expect status() == "slot a: generation 1, superseded\nslot b: generation 2, confirmed\n"
+  })
+}
+
+test "a profile that isn't running can't be confirmed" with scenarios {
+  on_device(() => {
+    plant_confirmed("slot-a", 1, "good")
+    stage("risky", boots: 1)
+    expect profiles("confirm 2") == refused("generation 2 hasn't been booted yet")
+    expect boot() == "risky"
+    stage("riskier", boots: 1)
+    expect profiles("confirm 2") == refused("generation 2 isn't on trial")
+    expect boot() == "riskier"
+    expect boot() == "good"
+    expect profiles("confirm 3") == refused("generation 3 has expired, so stage it again")
+  })
+}
+
+test "confirming the profile that a boot fell back to leaves the trial unconfirmed" with scenarios {
+  on_device(() => {
+    plant_confirmed("slot-a", 1, "good")
+    stage("risky", boots: 1)
+    expect boot() == "risky"
+    set_disk_fault(:full)
+    expect boot() == "good"
+    set_disk_fault(:ok)
+    confirm(1)
+    expect boot() == "good"
+  })
+}
+
+test "profiles go on alternating across the wrap" with scenarios {
+  on_device(() => {
+    plant_confirmed("slot-a", 4_294_967_293, "good")
+    for generation in [u32(4_294_967_294), 4_294_967_295, 0, 1] {
+      stage("profile {generation}", boots: 1)
+      expect boot() == "profile {generation}"
+      confirm(generation)
+      expect boot() == "profile {generation}"
+    }
+
+    expect status() == "slot a: generation 1, confirmed\nslot b: generation 0, superseded\n"
+  })
+}
+
 test "a mistake on the command line exits with 2, and makes no store" with scenarios {
   on_device(() => {
     expect profiles("stage x")
       == CommandResult { exit_code: 2, stderr: "profiles: \"x\": no such file or folder\n" }
     expect profiles("stage new.conf --boots 0").exit_code == 2
+    expect profiles("confirm 4294967296").exit_code == 2
     expect profiles("status")
       == CommandResult { exit_code: 2, stderr: "profiles: \"dev/\": no such file or folder\n" }
     expect run_command("--help").stdout.contains("usage")

@@ -36,6 +36,9 @@ pub fn refusal(reason: Refusal) -> Text {
   match reason {
     :unreadable(side, why) => "nothing was changed, because slot {side.name} can't be read: {why}"
     :nothing_to_boot => "there's no confirmed profile to boot"
+    :not_on_trial(generation) => "generation {generation} isn't on trial"
+    :never_booted(generation) => "generation {generation} hasn't been booted yet"
+    :expired(generation) => "generation {generation} has expired, so stage it again"
   }
 }
 

@@ -1,5 +1,5 @@
 // The store's rules. They look at the two slots and say what to write, and touch no files.
-import ./generations
+import ./generations { Generation }
 import ./slot { BootLimit, Profile, Slot, Trial }
 
 pub type Side = a | b
@@ -13,7 +13,12 @@ pub data Slots { a: Slot, b: Slot }
 // A profile, and the slot that it's in or is to be written to.
 pub data Entry { side: Side, profile: Profile }
 
-pub type Refusal = unreadable(Side, reason: Text) | nothing_to_boot
+pub type Refusal =
+  | unreadable(Side, reason: Text)
+  | nothing_to_boot
+  | not_on_trial(Generation)
+  | never_booted(Generation)
+  | expired(Generation)
 
 pub fn Slots.at(self, side: Side) -> read Slot {
   match side {
@@ -83,7 +88,7 @@ fn Slots.side_to_stage(self) -> Side {
   if @last_confirmed() is some(last) { last.side.other() } else { @newest()?.side else :a }
 }
 
-fn Slots.generation_for(self, side: Side) -> generations.Generation {
+fn Slots.generation_for(self, side: Side) -> Generation {
   latest = @newest()?.profile.generation else return generations.first
   :holds(kept) = @at(side.other()) else return generations.next(latest)
   generations.for_save(latest, kept.generation)
@@ -118,7 +123,47 @@ pub fn Slots.record_boot(self) -> Entry? {
   entry
 }
 
+// Returns the write that makes this generation permanent, or none if it already is.
+//
+// The caller names the generation that it saw start. The slots alone can't tell what's running,
+// since a boot that couldn't write falls back and leaves the trial as it was.
+pub fn Slots.confirm(self, generation: Generation) -> Entry? {
+  claim succeeds
+    == (@a is not :unreadable(_)
+      and @b is not :unreadable(_)
+      and (@last_confirmed()?.profile.generation == generation or has_been_tried(self, generation)))
+  claim if succeeds and result is none { @last_confirmed()?.profile.generation == generation }
+  claim if succeeds and result is some(write) {
+    write.profile.generation == generation
+      and is_update(self, write)
+      and after(self, write).last_confirmed() == write
+  }
+
+  claim if succeeds and result is some(write) { is_safe_to_tear(self, write) }
+
+  @check_readable()
+  if @last_confirmed()?.profile.generation == generation { return none }
+  var entry = @newest() else fail Refusal.not_on_trial(generation)
+  if entry.profile.generation != generation { fail Refusal.not_on_trial(generation) }
+  match entry.profile.state {
+    :trial(trial) => if trial.boots_used == 0 { fail Refusal.never_booted(generation) }
+    :expired => fail Refusal.expired(generation)
+    :confirmed => panic("the newest confirmed profile is the last confirmed one")
+  }
+
+  entry.profile.state = :confirmed
+  entry
+}
+
 // The terms that the claims use.
+
+// The newest profile has this generation, is on trial, and has been booted.
+spec fn has_been_tried(slots: Slots, generation: Generation) -> Bool {
+  slots.newest() is some(newest)
+    and newest.profile.generation == generation
+    and newest.profile.state is :trial(trial)
+    and trial.boots_used > 0
+}
 
 // Whether either slot has a trial that may boot again.
 pub spec fn has_boots_left(slots: Slots) -> Bool { may_boot(slots.a) or may_boot(slots.b) }
@@ -147,13 +192,14 @@ spec fn after(slots: Slots, write: Entry) -> Slots {
   replaced(slots, write.side, :holds(write.profile))
 }
 
-spec fn after_torn(slots: Slots, write: Entry) -> Slots { replaced(slots, write.side, :damaged) }
+// The write isn't to the last confirmed profile's slot, and if it's torn, that profile is still the
+// last confirmed one.
+spec fn is_safe_to_tear(slots: Slots, write: Entry) -> Bool {
+  slots.last_confirmed()?.side != write.side
+    and replaced(slots, write.side, :damaged).last_confirmed() == slots.last_confirmed()
+}
 
-// The write is to the other slot, and whether it's finished or torn, the same profile is the last
-// confirmed one.
+// Nor does finishing the write change which profile that is.
 spec fn spares_last_confirmed(slots: Slots, write: Entry) -> Bool {
-  last = slots.last_confirmed()
-  last?.side != write.side
-    and after(slots, write).last_confirmed() == last
-    and after_torn(slots, write).last_confirmed() == last
+  is_safe_to_tear(slots, write) and after(slots, write).last_confirmed() == slots.last_confirmed()
 }

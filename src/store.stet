@@ -1,6 +1,7 @@
 // Keeps the two slots in a folder. Each operation holds the folder's lock from its read to its
 // write, and returns only when what it wrote is durable.
 import io
+import ./generations { Generation }
 import ./slot { BootLimit, Slot }
 import ./slots { Entry, Side, Slots }
 
@@ -47,6 +48,16 @@ pub fn boot(folder: Path) -> Startup {
   write = found.record_boot() else return Startup { found, chosen: fallback }
   save(folder, write) catch e { return Startup { found, chosen: fallback, write_failure: e } }
   Startup { found, chosen: if write.profile.state is :trial(_) { write } else { fallback } }
+}
+
+// It's safe to repeat this after a kill or a failure.
+pub fn confirm(folder: Path, generation: Generation) {
+  _lock = io.lock("{folder}/")
+  if load(folder).confirm(generation) is some(write) {
+    save(folder, write)
+  } else {
+    io.sync(folder)  // The run that confirmed it may have been killed before its own sync.
+  }
 }
 
 pub fn inspect(folder: Path) -> Slots {
