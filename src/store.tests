@@ -1,0 +1,52 @@
+// Two faults in a row, which the scenarios seldom try: a confirmation is cut off before it's
+// durable, and the power fails after the next operation has built on it.
+import system { FakeDisk }
+
+with Fs, Disk, FileInfo, FileControl = FakeDisk.new()
+
+const max_changes = 12
+
+fn try_out(settings: Str) -> Generation {
+  _ = stage("dev", settings.bytes, 1)
+  (boot("dev").chosen else panic("it was just staged")).profile.generation
+}
+
+// Leaves "good" confirmed, and fails one of the disk's changes while "better" is being confirmed.
+fn interrupt_confirmation() -> Generation {
+  confirm("dev", try_out("good"))
+  generation = try_out("better")
+  before = Fs.changes_tried
+  Fs.failing_changes = [each(0..max_changes)]
+  confirm("dev", generation) catch _ {}
+  Fs.failing_changes = []
+  expect Fs.changes_tried - before < max_changes  // So no change was left out.
+  generation
+}
+
+fn confirmed_settings() -> Text? {
+  inspect("dev").last_confirmed()?.profile.settings.utf8_lossy()
+}
+
+test "staging after an interrupted confirmation always leaves a confirmed profile" {
+  _ = interrupt_confirmation()
+  seen = confirmed_settings()
+  before = Fs.changes_tried
+  Disk.power_loss_after = each(0..max_changes)
+  is_staged = {
+    _ = stage("dev", "risky".bytes, 1)
+    true
+  } catch _ {
+    false
+  }
+
+  if is_staged { expect Fs.changes_tried - before < max_changes }
+  Disk.restart(each(0..10))
+  kept = confirmed_settings()
+  expect kept == seen or (kept == "good" and not is_staged)
+}
+
+test "a confirmation that's repeated survives a power cut" {
+  confirm("dev", interrupt_confirmation())
+  Disk.restart(each(0..10))
+  expect confirmed_settings() == "better"
+}
