@@ -7,6 +7,9 @@ import ./slot { BootLimit }
 import ./slots
 import ./store
 
+// A crash at startup would be costly, so indexes and conversions have to be proved safe.
+must only panic explicitly
+
 // No command writes to the slot that has the last confirmed profile, and files are changed in no
 // other way.
 claim before store.save(_, write) {

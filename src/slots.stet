@@ -39,7 +39,15 @@ fn newer_of(take a: Entry?, take b: Entry?) -> Entry? {
   if generations.is_newer(in_b.profile.generation, in_a.profile.generation) { b } else { a }
 }
 
-fn Slots.newest(self) -> Entry? { newer_of(@entry(:a), @entry(:b)) }
+fn Slots.newest(self) -> Entry? {
+  claim (result is none) == (@a is not :holds(_) and @b is not :holds(_))
+  claim if result is some(newest) { @at(newest.side) is :holds(held) and held == newest.profile }
+  claim if result is some(newest) and @at(newest.side.other()) is :holds(rival) {
+    not generations.is_newer(rival.generation, newest.profile.generation)
+  }
+
+  newer_of(@entry(:a), @entry(:b))
+}
 
 fn Slots.confirmed_entry(self, side: Side) -> Entry? {
   entry = try @entry(side)
