@@ -19,3 +19,18 @@
    than the trial allows, wherever the process is killed.
 5. A profile becomes permanent only when it's confirmed, and once I'm told so, it stays permanent
    until I confirm another.
+
+## Other rules that a user would notice
+- A boot that can't write, as on a full disk, skips the trial and starts the last confirmed profile.
+  It warns, and exits with 0.
+- A boot that's killed after it was counted has still used up one of the trial's boots.
+- A slot that can't be read, or is whole but in an unknown format, may hold the last confirmed
+  profile. So `stage` and `confirm` refuse until it's mended or removed, while `boot` warns and goes
+  on with the other slot.
+- If the last confirmed slot itself is damaged or can't be read, a boot warns and uses what the
+  other slot has, which may be the profile that was confirmed before it.
+- The first generation is 1, and 0 follows 4,294,967,295. A damaged slot's number may be used again.
+- After 2,147,483,647 stagings with no confirmation, the count starts again just after the confirmed
+  profile's, since one more would look older than it.
+- Only `stage` makes the store's folder. For the other commands, a missing one is an error.
+- A command waits for any other that's using the same store.
