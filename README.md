@@ -35,10 +35,12 @@ the layout, src/slots.stet the rules, and src/store.stet the file operations.
 
 ## What's proved
 These hold for whatever a command finds when it reads the two slots.
-- No command writes to the slot of the last confirmed profile. If a write is torn, that profile is
-  still the last confirmed one, and only a confirmation ever puts another in its place.
-- A boot hands over the last confirmed profile, unless the newest one is a trial with a boot left.
-  It hands over that trial only after a durable save of its count, raised by one, has succeeded.
+- No command writes to the slot of the last confirmed profile. If a write leaves the other slot
+  damaged, that profile is still the last confirmed one. Only a confirmation puts another in its
+  place.
+- A boot chooses the last confirmed profile, unless the newest one is a trial with a boot left. It
+  chooses that trial only once a durable save of its count, raised by one, has succeeded. It prints
+  no settings but those that it chose.
 - A later generation is newer than one up to 2,147,483,647 saves before it, across the wrap too. A
   staged profile is always the newest, however many trials came before it.
 - Only the newest profile can become confirmed, and only if it has been booted and hasn't expired.
@@ -51,4 +53,4 @@ These hold for whatever a command finds when it reads the two slots.
   real kills.
 - That commands which run at the same time take turns.
 - Whole sequences of commands across the wrap, against a plain model.
-- The command line, the messages and the exit codes.
+- That the chosen settings do get printed, and the command line, messages and exit codes.

@@ -31,6 +31,8 @@ claim before io.write_stdout(output) {
     or (last store.boot returned startup and startup.chosen?.profile.settings == output)
 }
 
+claim never uses Stdout except [io.write_stdout, cli.read, cli.report]
+
 // Keeps a device's settings in two slots in the folder DIR. A new profile is tried for a few boots,
 // and the device goes back to the last confirmed one unless it's confirmed.
 data Options { folder: cli.File, command: Command }
