@@ -63,7 +63,11 @@ fn run(options: Options) -> List<u8> {
       store.confirm(folder, generation)
       "generation {generation} is confirmed\n".bytes
     }
-    :status => messages.status(store.inspect(folder)).into_bytes()
+    :status => {
+      inspection = store.inspect(folder)
+      if inspection.sync_failure is some(e) { log(messages.not_synced(e)) }
+      messages.status(inspection.found).into_bytes()
+    }
   }
 }
 

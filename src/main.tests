@@ -102,6 +102,22 @@ test "a slot that can't be read doesn't stop a boot" with scenarios {
   })
 }
 
+test "boot and status warn of a store that can't be synced, and go on" with scenarios {
+  on_device(() => {
+    plant_confirmed("slot-a", 1, "good")
+    main_host().edit_disk(disk => { disk.syncs_before_failure = 0 })
+    warning = "a power cut may undo an interrupted command, because the store couldn't be synced: "
+      + "\"dev\": the system reported an error"
+    expect profiles("boot") == booted("good", [warning, "booting generation 1, confirmed"])
+    expect profiles("status") == CommandResult {
+      stdout: "slot a: generation 1, confirmed\nslot b: empty\n",
+      stderr: "profiles: {warning}\n",
+    }
+
+    expect profiles("confirm 1").exit_code == 2
+  })
+}
+
 test "a first trial has nothing to fall back to" with scenarios {
   on_device(() => {
     stage("first", boots: 1)

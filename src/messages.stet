@@ -1,4 +1,5 @@
 // The wording of what the command prints.
+import io
 import ./slot { Profile }
 import ./slots { Entry, Refusal, Side, Slots }
 import ./store { Startup }
@@ -24,8 +25,13 @@ pub fn boot_report(startup: Startup) -> List<Text> {
     lines.push("generation {write.profile.generation} has used up its trial boots")
   }
 
+  if startup.sync_failure is some(e) { lines.push(not_synced(e)) }
   if startup.chosen is some(entry) { lines.push("booting {describe_profile(entry.profile)}") }
   lines
+}
+
+pub fn not_synced(failure: io.Error) -> Text {
+  "a power cut may undo an interrupted command, because the store couldn't be synced: {failure}"
 }
 
 pub fn status(found: Slots) -> Text {

@@ -18,8 +18,13 @@ pub fn stage(folder: Path, take settings: List<u8>, boots: BootLimit) -> Entry {
   write
 }
 
-// What a boot found, the profile that it chose, and why it couldn't write, if it couldn't.
-pub data Startup { found: Slots, chosen: Entry?, write_failure: io.Error? = none }
+// What a boot found, the profile that it chose, and why it couldn't write or sync, if it couldn't.
+pub data Startup {
+  found: Slots,
+  chosen: Entry?,
+  write_failure: io.Error? = none,
+  sync_failure: io.Error? = none,
+}
 
 // A slot that can't be read or written doesn't fail a boot, since the device has to start.
 pub fn boot(folder: Path) -> Startup {
@@ -45,7 +50,9 @@ pub fn boot(folder: Path) -> Startup {
   _lock = io.lock("{folder}/")
   found = load(folder)
   fallback = found.last_confirmed()
-  write = found.record_boot() else return Startup { found, chosen: fallback }
+  write = found.record_boot()
+    else return Startup { found, chosen: fallback, sync_failure: try_to_sync(folder) }
+
   save(folder, write) catch e { return Startup { found, chosen: fallback, write_failure: e } }
   Startup { found, chosen: if write.profile.state is :trial(_) { write } else { fallback } }
 }
@@ -60,9 +67,19 @@ pub fn confirm(folder: Path, generation: Generation) {
   }
 }
 
-pub fn inspect(folder: Path) -> Slots {
+pub data Inspection { found: Slots, sync_failure: io.Error? }
+
+pub fn inspect(folder: Path) -> Inspection {
   _lock = io.lock("{folder}/", shared: true)
-  load(folder)
+  Inspection { found: load(folder), sync_failure: try_to_sync(folder) }
+}
+
+// A confirmation that was killed may be visible but not yet durable, so a boot or a status syncs
+// before it calls a profile confirmed. Both have to work on a failing disk, so this returns the
+// failure for them to warn of.
+fn try_to_sync(folder: Path) -> io.Error? {
+  io.sync(folder) catch e { return e }
+  none
 }
 
 fn load(folder: Path) -> Slots { Slots { a: load_slot(folder, :a), b: load_slot(folder, :b) } }

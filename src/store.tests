@@ -23,9 +23,8 @@ fn interrupt_confirmation() -> Generation {
   generation
 }
 
-fn confirmed_settings() -> Text? {
-  inspect("dev").last_confirmed()?.profile.settings.utf8_lossy()
-}
+// This only reads, so it can't make anything durable by looking.
+fn confirmed_settings() -> Text? { load("dev").last_confirmed()?.profile.settings.utf8_lossy() }
 
 test "staging after an interrupted confirmation always leaves a confirmed profile" {
   _ = interrupt_confirmation()
@@ -49,4 +48,19 @@ test "a confirmation that's repeated survives a power cut" {
   confirm("dev", interrupt_confirmation())
   Disk.restart(each(0..10))
   expect confirmed_settings() == "better"
+}
+
+test "a confirmation that a status has shown survives a power cut" {
+  _ = interrupt_confirmation()
+  shown = inspect("dev").found.last_confirmed()
+  Disk.restart(each(0..10))
+  expect load("dev").last_confirmed() == shown
+}
+
+// Otherwise the profile would be a trial again, with a boot that was never counted.
+test "a confirmation that a boot has relied on survives a power cut" {
+  _ = interrupt_confirmation()
+  chosen = boot("dev").chosen
+  Disk.restart(each(0..10))
+  expect load("dev").last_confirmed() == chosen
 }
