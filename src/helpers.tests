@@ -19,9 +19,13 @@ pub fn confirm(generation: u32) {
 }
 
 // Writes a slot's file directly, for a state that would take too long to reach.
-pub fn plant_confirmed(name: Str, generation: u32, settings: Str) {
-  profile = slot.Profile { generation, state: :confirmed, settings: settings.bytes }
+pub fn plant(name: Str, generation: u32, state: slot.State, settings: Str) {
+  profile = slot.Profile { generation, state, settings: settings.bytes }
   write_file("dev/{name}", slot.encode(profile))
+}
+
+pub fn plant_confirmed(name: Str, generation: u32, settings: Str) {
+  plant(name, generation, :confirmed, settings)
 }
 
 pub fn refused(message: Str) -> CommandResult {

@@ -2,7 +2,8 @@
 import server/scenarios {
   CommandResult, main_host, read_file_bytes, run_command, set_disk_fault, start_command, write_file,
 }
-import ./helpers { boot, confirm, plant_confirmed, profiles, refused, stage, status }
+import ./helpers { boot, confirm, plant, plant_confirmed, profiles, refused, stage, status }
+import ./slot { Trial }
 
 fn on_device(scene: fn()) {
   scenarios.run(main, autostart: false, files: [("new.conf", "wifi=on\n")], scene)
@@ -124,6 +125,17 @@ test "a first trial has nothing to fall back to" with scenarios {
     expect boot() == "first"
     expect boot() == ""
     expect profiles("boot") == refused("there's no confirmed profile to boot")
+  })
+}
+
+test "boots that an older trial has left don't start either trial" with scenarios {
+  (older, newer) = each(("slot-a", "slot-b"), ("slot-b", "slot-a"))
+  on_device(() => {
+    plant(older, 4_294_967_295, :trial(Trial { boots_used: 1, boots_allowed: 3 }), "abandoned")
+    plant(newer, 0, :trial(Trial { boots_used: 1, boots_allowed: 1 }), "used up")
+    expect boot() == ""
+    expect profiles("boot") == refused("there's no confirmed profile to boot")
+    expect profiles("confirm 4294967295") == refused("generation 4294967295 isn't on trial")
   })
 }
 

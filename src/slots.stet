@@ -173,13 +173,17 @@ spec fn has_been_tried(slots: Slots, generation: Generation) -> Bool {
     and trial.boots_used > 0
 }
 
-// Whether either slot has a trial that may boot again.
-pub spec fn has_boots_left(slots: Slots) -> Bool { may_boot(slots.a) or may_boot(slots.b) }
+// How many more times the newest profile may be booted as a trial. An older trial doesn't count.
+pub spec fn boots_left(slots: Slots) -> Int {
+  some(:trial(trial)) = slots.newest()?.profile.state else return 0
+  trial.boots_allowed - trial.boots_used
+}
 
-spec fn may_boot(held: Slot) -> Bool {
-  held is :holds(profile)
-    and profile.state is :trial(trial)
-    and trial.boots_used < trial.boots_allowed
+// The write is the newest profile's, and leaves it on trial with one boot fewer to come.
+pub spec fn spends_a_boot(slots: Slots, write: Entry) -> Bool {
+  is_update(slots, write)
+    and write.profile.state is :trial(_)
+    and boots_left(after(slots, write)) == boots_left(slots) - 1
 }
 
 // The write changes nothing but the state of the newest profile.

@@ -31,21 +31,27 @@ pub fn boot(folder: Path) -> Startup {
   claim if fails { io.lock failed }
   claim if succeeds { last load returned found and found == result.found }
 
-  // It chooses the last confirmed profile, or else a trial whose boot it has counted on disk.
-  claim if succeeds and result.chosen != result.found.last_confirmed() {
-    result.chosen == result.found.record_boot()
-      and any save(into, write) returned _ { into == folder and write == result.chosen }
+  // It chooses the last confirmed profile, unless the newest is a trial with a boot left, and the
+  // disk agrees to count that boot.
+  claim if succeeds {
+    if slots.boots_left(result.found) > 0 and save never failed {
+      result.chosen is some(trial)
+        and slots.spends_a_boot(result.found, trial)
+        and save(folder, trial) returned _
+    } else {
+      result.chosen == result.found.last_confirmed()
+    }
   }
 
-  // A slot that's half written or has used up its boots is never chosen.
-  claim if succeeds and not slots.has_boots_left(result.found) {
-    result.chosen == result.found.last_confirmed()
+  // Whatever the slots hold, the device never starts with a profile that has expired.
+  claim if succeeds { result.chosen?.profile.state is not some(:expired) }
+
+  // A boot that falls back from a used-up trial records that, or else reports why it couldn't.
+  claim if succeeds and result.found.record_boot() is some(write) {
+    result.write_failure is not none or save(folder, write) returned _
   }
 
-  // A trial gets each of its boots, unless the disk refuses to count it.
-  claim if succeeds and save never failed and result.found.record_boot() is some(write) {
-    write.profile.state is :expired or result.chosen == write
-  }
+  claim if succeeds { (result.write_failure is none) == (save never failed) }
 
   _lock = io.lock("{folder}/")
   found = load(folder)
