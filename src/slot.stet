@@ -36,6 +36,9 @@ pub fn encode(profile: Profile) -> List<u8> {
 }
 
 pub fn decode(contents: [u8]) -> Slot {
+  claim result is not :empty
+  claim (result is :damaged) == not is_whole(contents)
+
   if contents.size <= header_size or not contents.starts_with(magic) { return :damaged }
   body = contents[header_size..]
   if contents.be32(magic.size) != crc.crc32c(0, body) { return :damaged }
@@ -48,4 +51,11 @@ pub fn decode(contents: [u8]) -> Slot {
 // A slot that was written whole reads back as the same profile.
 pub proof fn reads_back(profile: Profile) {
   claim decode(encode(profile)) is :holds(found) and found == profile
+}
+
+// The file has a header and a body, and the checksum in the one matches all of the other.
+spec fn is_whole(contents: [u8]) -> Bool {
+  contents.size > 8
+    and contents[..4] == "SLOT".bytes
+    and contents.be32(4) == crc.crc32c(0, contents[8..])
 }

@@ -1,6 +1,7 @@
 // Keeps the two slots in a folder. Each operation holds the folder's lock from its read to its
 // write, and returns only when what it wrote is durable.
 import io
+import system
 import ./generations { Generation }
 import ./slot { BootLimit, Slot }
 import ./slots { Entry, Side, Slots }
@@ -88,7 +89,12 @@ fn try_to_sync(folder: Path) -> io.Error? {
   none
 }
 
-fn load(folder: Path) -> Slots { Slots { a: load_slot(folder, :a), b: load_slot(folder, :b) } }
+fn load(folder: Path) -> Slots {
+  claim was_read(folder, :a, result.at(:a)) and was_read(folder, :b, result.at(:b))
+  claim never uses files except [io.read]
+
+  Slots { a: load_slot(folder, :a), b: load_slot(folder, :b) }
+}
 
 fn load_slot(folder: Path, side: Side) -> Slot {
   contents = io.read(slot_path(folder, side)) catch e {
@@ -101,13 +107,42 @@ fn load_slot(folder: Path, side: Side) -> Slot {
 // This replaces the slot's file and doesn't write in place, because after a failed sync, bytes
 // written in place would read back as a good slot although a power cut would lose them.
 fn save(folder: Path, write: Entry) {
-  claim if succeeds {
-    any io.save(path, contents, durable) returned _ {
-      path == slot_path(folder, write.side) and contents == slot.encode(write.profile) and durable
-    }
+  claim before io.save(path, contents, durable) {
+    path == slot_path(folder, write.side) and contents == slot.encode(write.profile) and durable
   }
+
+  claim if succeeds { io.save returned _ } else { io.save failed }
+  claim never uses files except [io.save]
 
   io.save(slot_path(folder, write.side), slot.encode(write.profile))
 }
 
-fn slot_path(folder: Path, side: Side) -> Path { "{folder}/slot-{side.name}" }
+// This uses `inside`, since a proof can't see what an interpolated path holds.
+fn slot_path(folder: Path, side: Side) -> Path {
+  claim system.is_joined_inside(
+    result.bytes,
+    folder.bytes,
+    if side is :a { "slot-a" } else { "slot-b" },
+  )
+
+  folder.inside("slot-{side.name}") else panic("a folder that was locked has a path")
+}
+
+// Saving one side never replaces the other's file.
+pub proof fn sides_are_apart(folder: Path) {
+  claim if slot_path(folder, :a) returns a and slot_path(folder, :b) returns b {
+    a != b or not a.is_valid()
+  }
+}
+
+// This is what the side's own file decodes to. If that couldn't be read, the slot is unreadable,
+// unless the file is missing.
+spec fn was_read(folder: Path, side: Side, held: Slot) -> Bool {
+  (any io.read(path, _) returned contents {
+    path == slot_path(folder, side) and held == slot.decode(contents)
+  })
+    or (any io.read(path, _) failed e {
+      path == slot_path(folder, side)
+        and if e.reason is :missing { held is :empty } else { held is :unreadable(_) }
+    })
+}

@@ -44,6 +44,15 @@ test "staging after an interrupted confirmation always leaves a confirmed profil
   expect kept == seen or (kept == "good" and not is_staged)
 }
 
+test "a slot is empty only if its file is missing" {
+  Fs.files["dev/slot-a"] = []
+  expect load("dev") == Slots { a: :damaged, b: :empty }
+
+  Fs.files["dev/slot-b/stray"] = []
+  expect load("dev").b is :unreadable(_)
+  expect stage("dev", "new".bytes, 1) fails slots.Refusal.unreadable(:b, _)
+}
+
 test "a confirmation that's repeated survives a power cut" {
   confirm("dev", interrupt_confirmation())
   Disk.restart(each(0..10))
