@@ -141,12 +141,7 @@ pub fn Slots.confirm(self, generation: Generation) -> Entry? {
       and @b is not :unreadable(_)
       and (@last_confirmed()?.profile.generation == generation or has_been_tried(self, generation)))
   claim if succeeds and result is none { @last_confirmed()?.profile.generation == generation }
-  claim if succeeds and result is some(write) {
-    write.profile.generation == generation
-      and is_update(self, write)
-      and after(self, write).last_confirmed() == write
-  }
-
+  claim if succeeds and result is some(write) { confirms(self, write, generation) }
   claim if succeeds and result is some(write) { is_safe_to_tear(self, write) }
 
   @check_readable()
@@ -184,6 +179,13 @@ pub spec fn spends_a_boot(slots: Slots, write: Entry) -> Bool {
   is_update(slots, write)
     and write.profile.state is :trial(_)
     and boots_left(after(slots, write)) == boots_left(slots) - 1
+}
+
+// The write makes the newest profile, which has this generation, the last confirmed one.
+pub spec fn confirms(slots: Slots, write: Entry, generation: Generation) -> Bool {
+  write.profile.generation == generation
+    and is_update(slots, write)
+    and after(slots, write).last_confirmed() == write
 }
 
 // The write changes nothing but the state of the newest profile.

@@ -7,6 +7,19 @@ import ./slot { BootLimit, Slot }
 import ./slots { Entry, Side, Slots }
 
 pub fn stage(folder: Path, take settings: List<u8>, boots: BootLimit) -> Entry {
+  // It succeeds only once the write that the rules chose is durable, in the folder that it read.
+  claim if succeeds {
+    last load(folder) returned found
+      and found.stage(old settings, boots) returns write
+      and write == result
+      and save(folder, result) returned _
+  }
+
+  claim before save(_, _) { io.sync(folder) returned _ }
+  claim if fails {
+    has_disk_failed() or io.make_folders failed or Slots.stage failed
+  }
+
   io.make_folders(folder)
   _lock = io.lock("{folder}/")
 
@@ -30,7 +43,7 @@ pub data Startup {
 // A slot that can't be read or written doesn't fail a boot, since the device has to start.
 pub fn boot(folder: Path) -> Startup {
   claim if fails { io.lock failed }
-  claim if succeeds { last load returned found and found == result.found }
+  claim if succeeds { last load(folder) returned found and found == result.found }
 
   // It chooses the last confirmed profile, unless the newest is a trial with a boot left, and the
   // disk agrees to count that boot.
@@ -54,6 +67,11 @@ pub fn boot(folder: Path) -> Startup {
 
   claim if succeeds { (result.write_failure is none) == (save never failed) }
 
+  // With no trial to record, it makes what it found durable, or else reports why it couldn't.
+  claim if succeeds and result.found.record_boot() is none {
+    result.sync_failure is not none or io.sync(folder) returned _
+  }
+
   _lock = io.lock("{folder}/")
   found = load(folder)
   fallback = found.last_confirmed()
@@ -66,6 +84,17 @@ pub fn boot(folder: Path) -> Startup {
 
 // It's safe to repeat this after a kill or a failure.
 pub fn confirm(folder: Path, generation: Generation) {
+  // It succeeds only once this generation is durably the last confirmed one in the folder.
+  claim if succeeds {
+    last load(folder) returned found
+      and ((found.last_confirmed()?.profile.generation == generation and io.sync(folder) returned _)
+        or any save(into, write) returned _ {
+          into == folder and slots.confirms(found, write, generation)
+        })
+  }
+
+  claim if fails { has_disk_failed() or Slots.confirm failed }
+
   _lock = io.lock("{folder}/")
   if load(folder).confirm(generation) is some(write) {
     save(folder, write)
@@ -77,6 +106,13 @@ pub fn confirm(folder: Path, generation: Generation) {
 pub data Inspection { found: Slots, sync_failure: io.Error? }
 
 pub fn inspect(folder: Path) -> Inspection {
+  claim if succeeds { last load(folder) returned found and found == result.found }
+  claim if succeeds {
+    result.sync_failure is not none or io.sync(folder) returned _
+  }
+
+  claim save never called
+
   _lock = io.lock("{folder}/", shared: true)
   Inspection { found: load(folder), sync_failure: try_to_sync(folder) }
 }
@@ -134,6 +170,10 @@ pub proof fn sides_are_apart(folder: Path) {
     a != b or not a.is_valid()
   }
 }
+
+// The terms that the claims use.
+
+spec fn has_disk_failed() -> Bool { io.lock failed or io.sync failed or save failed }
 
 // This is what the side's own file decodes to. If that couldn't be read, the slot is unreadable,
 // unless the file is missing.
