@@ -10,28 +10,58 @@ import ./store
 // A crash at startup would be costly, so indexes and conversions have to be proved safe.
 must only panic explicitly
 
-// No command writes to the slot that has the last confirmed profile, and files are changed in no
-// other way.
-claim before store.save(_, write) {
-  last store.load returned found and found.last_confirmed()?.side != write.side
+// A command reads the folder that it was given, and only after it has taken a lock.
+claim before store.load(folder) {
+  io.lock returned _ and last cli.read<Options> returned options and options.folder.path() == folder
+}
+
+// A command writes at most once, to the folder that it read, and never to the slot that has the
+// last confirmed profile. Files are changed in no other way.
+claim before store.save(folder, write) {
+  store.save never called
+    and last store.load(folder) returned found
+    and found.last_confirmed()?.side != write.side
 }
 
 claim never uses files except [files.read, store.save, io.make_folders, io.lock, io.sync]
 
-// A profile is saved as confirmed only if the rule for confirming has approved that very write.
-claim before store.save(_, write) {
+// A profile is saved as confirmed only if it has been booted, and the command line asks to confirm
+// its generation.
+claim before store.save(folder, write) {
   if write.profile.state is :confirmed {
-    last slots.Slots.confirm returned approved and approved == write
+    last cli.read<Options> returned options
+      and options.command is :confirm(generation)
+      and last store.load(folder) returned found
+      and slots.has_been_tried(found, generation)
+      and slots.confirms(found, write, generation)
   }
 }
 
-// What a boot hands over is the settings that the store chose, once the store has finished.
+// No other command uses up a trial's boot, or makes it look tried.
+claim before store.boot(_) {
+  last cli.read<Options> returned options and options.command is :boot
+}
+
+// A command prints once, and only after the store has done what the command line asks. What a boot
+// prints is the settings that the store chose.
 claim before io.write_stdout(output) {
-  store.boot never called
-    or (last store.boot returned startup and startup.chosen?.profile.settings == output)
+  io.write_stdout never called
+    and last cli.read<Options> returned options
+    and is_done(options.command, output)
 }
 
 claim never uses Stdout except [io.write_stdout, cli.read, cli.report]
+
+spec fn is_done(command: Command, output: [u8]) -> Bool {
+  match command {
+    :stage(_, stage) => any store.stage(_, settings, boots) returned _ {
+      boots == stage.boots and last io.Reader.read_all returned input and input == settings
+    }
+    :boot => last store.boot returned startup and startup.chosen?.profile.settings == output
+    :confirm(generation) => store.confirm(_, generation) returned _
+    :status => store.inspect returned _ and store.save never called
+  }
+}
 
 // Keeps a device's settings in two slots in the folder DIR. A new profile is tried for a few boots,
 // and the device goes back to the last confirmed one unless it's confirmed.
@@ -87,6 +117,12 @@ fn report_error(exit_code: u8, message: Str) -> u8 {
 }
 
 fn main() -> u8 {
+  // Apart from a request for help, it exits with 0 exactly when its output was written.
+  claim if cli.read<Options> returned _ { (result == 0) == (io.write_stdout returned _) }
+
+  // A boot that has chosen a profile goes on to print it.
+  claim after store.boot(_) returned startup { startup.chosen is none or io.write_stdout called }
+
   options = cli.read<Options>("profiles") catch e { return cli.report(e) }
   output = run(options) catch e {
     return match e {

@@ -161,7 +161,7 @@ pub fn Slots.confirm(self, generation: Generation) -> Entry? {
 // The terms that the claims use.
 
 // The newest profile has this generation, is on trial, and has been booted.
-spec fn has_been_tried(slots: Slots, generation: Generation) -> Bool {
+pub spec fn has_been_tried(slots: Slots, generation: Generation) -> Bool {
   slots.newest() is some(newest)
     and newest.profile.generation == generation
     and newest.profile.state is :trial(trial)
