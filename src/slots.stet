@@ -84,6 +84,16 @@ pub fn Slots.stage(self, take settings: List<u8>, boots: BootLimit) -> Entry {
     result.profile.state is :trial(trial) and trial.boots_used == 0 and trial.boots_allowed == boots
   }
 
+  // The generation goes up by one, unless that would look older than the profile that's kept.
+  claim if succeeds {
+    match @newest()?.profile.generation {
+      none => result.profile.generation == 1
+      some(latest) => result.profile.generation == generations.next(latest)
+        or (@at(result.side.other()) is :holds(kept)
+          and not generations.is_newer(generations.next(latest), kept.generation))
+    }
+  }
+
   @check_readable()
   side = @side_to_stage()
   state = slot.State.trial(Trial { boots_used: 0, boots_allowed: boots })
@@ -136,6 +146,7 @@ pub fn Slots.record_boot(self) -> Entry? {
 // The caller names the generation that it saw start. The slots alone can't tell what's running,
 // since a boot that couldn't write falls back and leaves the trial as it was.
 pub fn Slots.confirm(self, generation: Generation) -> Entry? {
+  claim never panics
   claim succeeds
     == (@a is not :unreadable(_)
       and @b is not :unreadable(_)
