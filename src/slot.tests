@@ -1,3 +1,5 @@
+import codec
+
 fn staged() -> Profile {
   Profile {
     generation: 7,
@@ -7,6 +9,23 @@ fn staged() -> Profile {
 }
 
 test "a profile reads back" (profile: Profile) { expect decode(encode(profile)) == :holds(profile) }
+
+// The first release wrote these files. If the layout or the checksum changed, every other test
+// would still pass, but an updated device would take its confirmed profile for damage.
+test "slots that are already on devices still read" {
+  (hex, generation, state) = each(
+    (
+      "534c4f5401983c138336040e13c74a0148776966693d6f6e0ac1a44482d913b7fa0102",
+      u32(1),
+      State.trial(Trial { boots_used: 1, boots_allowed: 2 }),
+    ),
+    ("534c4f546158b6a58336040e13c74a0148776966693d6f6e0ac0ae57", u32(1), State.confirmed),
+    ("534c4f541a46ae398336040e13c74a0248776966693d6f6e0ac0bc85", u32(2), State.expired),
+  )
+
+  contents = codec.from_hex(hex) else panic("it's written in hex")
+  expect decode(contents) == :holds(Profile { generation, state, settings: "wifi=on\n".bytes })
+}
 
 test "a slot that's cut short anywhere is damaged" (profile: Profile) {
   whole = encode(profile)
