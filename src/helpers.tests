@@ -1,5 +1,5 @@
 // Steps for the tests that run the real main on a simulated machine. Its store is in dev/.
-import server/scenarios { CommandResult, run_command, write_file }
+import server/scenarios { CommandResult, read_file_bytes, run_command, write_file }
 import ./slot
 
 pub fn profiles(arguments: Str) -> CommandResult { run_command("dev {arguments}") }
@@ -26,6 +26,10 @@ pub fn plant(name: Str, generation: u32, state: slot.State, settings: Str) {
 
 pub fn plant_confirmed(name: Str, generation: u32, settings: Str) {
   plant(name, generation, :confirmed, settings)
+}
+
+pub fn slot_files() -> (List<u8>?, List<u8>?) {
+  (read_file_bytes("dev/slot-a"), read_file_bytes("dev/slot-b"))
 }
 
 pub fn refused(message: Str) -> CommandResult {

@@ -2,7 +2,9 @@
 import server/scenarios {
   CommandResult, main_host, read_file_bytes, run_command, set_disk_fault, start_command, write_file,
 }
-import ./helpers { boot, confirm, plant, plant_confirmed, profiles, refused, stage, status }
+import ./helpers {
+  boot, confirm, plant, plant_confirmed, profiles, refused, slot_files, stage, status,
+}
 import ./slot { Trial }
 
 fn on_device(scene: fn()) {
@@ -175,6 +177,61 @@ test "confirming the profile that a boot fell back to leaves the trial unconfirm
     set_disk_fault(:ok)
     confirm(1)
     expect boot() == "good"
+  })
+}
+
+// That boot left the slots just as they were during the trial's last boot. See NOTES.md.
+test "a fallback that couldn't be recorded leaves the trial open to confirmation" with scenarios {
+  on_device(() => {
+    plant_confirmed("slot-a", 1, "good")
+    stage("risky", boots: 1)
+    expect boot() == "risky"
+    during_last_boot = slot_files()
+    set_disk_fault(:full)
+    expect profiles("boot") == booted("good", [
+      "the trial was skipped, because this boot couldn't be recorded: \"dev/slot-b\": the disk is full",
+      "booting generation 1, confirmed",
+    ])
+
+    set_disk_fault(:ok)
+    expect slot_files() == during_last_boot
+    confirm(2)
+    expect boot() == "risky"
+  })
+}
+
+test "the next boot that can write records the fallback, which ends the trial" with scenarios {
+  on_device(() => {
+    plant_confirmed("slot-a", 1, "good")
+    stage("risky", boots: 1)
+    expect boot() == "risky"
+    set_disk_fault(:full)
+    expect boot() == "good"
+    set_disk_fault(:ok)
+    expect boot() == "good"
+    expect profiles("confirm 2") == refused("generation 2 has expired, so stage it again")
+  })
+}
+
+test "a trial that was only ever skipped can't be confirmed" with scenarios {
+  on_device(() => {
+    plant_confirmed("slot-a", 1, "good")
+    stage("risky", boots: 1)
+    set_disk_fault(:full)
+    expect boot() == "good"
+    set_disk_fault(:ok)
+    expect profiles("confirm 2") == refused("generation 2 hasn't been booted yet")
+  })
+}
+
+test "a boot that was counted allows a confirmation, even if its output was lost" with scenarios {
+  on_device(() => {
+    plant_confirmed("slot-a", 1, "good")
+    stage("risky", boots: 1)
+    process = start_command("dev boot")
+    process.close_output()
+    expect process.wait_for_exit(1m) == 3
+    confirm(2)
   })
 }
 
