@@ -32,6 +32,10 @@ pub fn slot_files() -> (List<u8>?, List<u8>?) {
   (read_file_bytes("dev/slot-a"), read_file_bytes("dev/slot-b"))
 }
 
+pub fn booted(settings: Str, report: [Str]) -> CommandResult {
+  CommandResult { stdout: settings, stderr: report.map(line => "profiles: {line}\n").join("") }
+}
+
 pub fn refused(message: Str) -> CommandResult {
   CommandResult { exit_code: 1, stderr: "profiles: {message}\n" }
 }

@@ -3,7 +3,7 @@ import server/scenarios {
   CommandResult, main_host, read_file_bytes, run_command, set_disk_fault, start_command, write_file,
 }
 import ./helpers {
-  boot, confirm, plant, plant_confirmed, profiles, refused, slot_files, stage, status,
+  boot, booted, confirm, plant, plant_confirmed, profiles, refused, slot_files, stage, status,
 }
 import ./slot { Trial }
 
@@ -42,10 +42,6 @@ test "a slot that can't be read stops staging" with scenarios {
     main_host().edit_disk(disk => { disk.denied = [] })
     expect status() == "slot a: generation 1, superseded\nslot b: generation 2, confirmed\n"
   })
-}
-
-fn booted(settings: Str, report: [Str]) -> CommandResult {
-  CommandResult { stdout: settings, stderr: report.map(line => "profiles: {line}\n").join("") }
 }
 
 test "a trial gets its boots, and then the device falls back" with scenarios {
