@@ -1,16 +1,27 @@
 // A plain model of the spec. It has no slots and no generations to compare: it just remembers the
-// last confirmed profile and the one on trial.
-import server/scenarios { read_file_bytes, write_file }
+// last confirmed profile, the one on trial, and until the next staging, the one confirmed before.
+import server/scenarios { power_loss, read_file_bytes, set_disk_fault, write_file }
 import ./helpers { boot, plant_confirmed, profiles }
 import ./main
 
 type Boots = Int where 1 <= it <= 3
-type Step = stage(Boots) | boot | confirm | tear_trial(u8)
+type Step = stage(Boots) | boot | confirm | tear_trial(u8) | mishap(Mishap)
+type Mishap = power_cut | boot_on_full_disk | tear_confirmed(u8)
+type ModelProfile { settings: Text, file: Text }
 type ModelTrial { settings: Text, file: Text, generation: Text, boots_left: Int, is_running: Bool }
-type Model { confirmed: Text, trial: ModelTrial? = none, stagings: Int = 0 }
+
+type Model {
+  confirmed: ModelProfile?,
+  superseded: ModelProfile? = none,
+  trial: ModelTrial? = none,
+  stagings: Int = 0,
+}
+
+fn Model.fallback(self) -> Text { @confirmed?.settings else "" }
 
 fn Model.stage(edit self, boots: Boots) {
   @stagings += 1
+  @superseded = none
   settings = "profile {@stagings}"
   write_file("new.conf", settings)
 
@@ -30,7 +41,7 @@ fn Model.boot(edit self) {
     expect boot() == trial.settings
     @trial = ModelTrial { ..trial, boots_left: trial.boots_left - 1, is_running: true }
   } else {
-    expect boot() == @confirmed
+    expect boot() == @fallback()
     if edit @trial is some(trial) { trial.is_running = false }
   }
 }
@@ -38,30 +49,54 @@ fn Model.boot(edit self) {
 fn Model.confirm(edit self) {
   trial = @trial else return
   expect profiles("confirm {trial.generation}").exit_code == if trial.is_running { 0 } else { 1 }
-  if trial.is_running { (@confirmed, @trial) = (trial.settings, none) }
+  if trial.is_running {
+    @superseded = @confirmed
+    @confirmed = ModelProfile { settings: trial.settings, file: trial.file }
+    @trial = none
+  }
 }
 
 fn Model.tear_trial(edit self, at: u8) {
   trial = @trial else return
-  whole = read_file_bytes(trial.file) else panic("a trial has a file")
-  write_file(trial.file, whole[..Int(at) % whole.size])
+  tear(trial.file, at)
   @trial = none
 }
 
+fn Model.suffer(edit self, mishap: Mishap) {
+  match mishap {
+    :power_cut => power_loss()
+    :boot_on_full_disk => {
+      set_disk_fault(:full, optional: true)
+      expect boot() == @fallback()
+      set_disk_fault(:ok)
+    }
+    :tear_confirmed(at) => if @confirmed is some(confirmed) {
+      tear(confirmed.file, at)
+      @confirmed = @superseded.take()
+    }
+  }
+}
+
+fn tear(file: Str, at: u8) {
+  whole = read_file_bytes(file) else panic("a profile has a file")
+  write_file(file, whole[..Int(at) % whole.size])
+}
+
 // The counter starts just short of the wrap, so that most runs cross it.
-test "any sequence of commands and torn writes matches the model" (
+test "any sequence of commands, torn writes and mishaps matches the model" (
   steps: List<Step>,
   saves_to_wrap: Boots,
 ) with scenarios {
   scenarios.run(main.main, autostart: false, () => {
     plant_confirmed("slot-a", u32(4_294_967_296 - saves_to_wrap), "factory")
-    var model = Model { confirmed: "factory" }
+    var model = Model { confirmed: ModelProfile { settings: "factory", file: "dev/slot-a" } }
     for step in steps {
       match step {
         :stage(boots) => model.stage(boots)
         :boot => model.boot()
         :confirm => model.confirm()
         :tear_trial(at) => model.tear_trial(at)
+        :mishap(mishap) => model.suffer(mishap)
       }
     }
 
