@@ -15,6 +15,9 @@ claim before store.load(folder) {
   io.lock returned _ and last cli.read<Options> returned options and options.folder.path() == folder
 }
 
+// A sync before the lock could miss what the command that holds it is about to write.
+claim before io.sync(_) { io.lock returned _ }
+
 // A command writes at most once, to the folder that it read, and never to the slot that has the
 // last confirmed profile. Files are changed in no other way.
 claim before store.save(folder, write) {

@@ -155,14 +155,18 @@ fn save(folder: Path, write: Entry) {
 
 // This uses `inside`, since a proof can't see what an interpolated path holds.
 fn slot_path(folder: Path, side: Side) -> Path {
-  claim system.is_joined_inside(
-    result.bytes,
-    folder.bytes,
-    if side is :a { "slot-a" } else { "slot-b" },
-  )
+  claim system.is_joined_inside(result.bytes, folder.bytes, file_name(side))
 
-  folder.inside("slot-{side.name}") else panic("a folder that was locked has a path")
+  folder.inside(file_name(side)) else panic("the command line refuses an empty folder")
 }
+
+table file_name(side: Side) -> Str {
+  :a => "slot-a"
+  :b => "slot-b"
+}
+
+// So `slot_path` can only panic for an empty folder.
+claim every side: Side { system.is_safe_relative_path(file_name(side)) }
 
 // Saving one side never replaces the other's file.
 pub proof fn sides_are_apart(folder: Path) {

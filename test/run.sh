@@ -62,5 +62,8 @@ cmp confirmed-slot dev/slot-a
 expect_exit 2 "$PROGRAM" dev stage missing
 expect_text err 'no such file or folder'
 
+expect_exit 2 "$PROGRAM" '' boot
+expect_text err 'the path is empty'
+
 expect_exit 0 "$PROGRAM" --help
 expect_text out usage
