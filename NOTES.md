@@ -5,10 +5,13 @@
   device starts. The store only knows that a boot was counted, and not that its settings arrived.
 - **May a trial be confirmed once its boots are used up?** Yes while its last boot is still the one
   that's running, and no once a boot has recorded that it fell back.
-- **And after a fallback that couldn't be recorded?** Yes, until a later boot records it. A boot that
-  can't write the trial's slot, or can't read it, leaves the files just as they were during the
+- **And after a fallback that couldn't be recorded?** Yes, until a later boot records it. A boot
+  that can't write the trial's slot, or can't read it, leaves the files just as they were during the
   trial's last boot. To refuse this, the store would have to refuse every confirmation during a last
   boot. So give `confirm` the generation that the latest boot reported.
+- **How large may a profile be?** The spec gives no limit, so there's none. But a boot needs more
+  memory than staging does, and one that runs out before it's counted doesn't use up the trial. So a
+  profile that only just fits when it's staged could stop every boot, until another is staged.
 - **What does a new device fall back to?** Nothing. Its first profile is on trial like any other,
   and if that isn't confirmed in time, a boot fails until another is staged.
 - **What counts as a save?** Staging does. Counting a boot and confirming keep the profile's

@@ -34,23 +34,45 @@ the settings, all under one CRC-32C, which detects accidents but not tampering. 
 the layout, src/slots.stet the rules, and src/store.stet the file operations.
 
 ## What's proved
-These hold for whatever a command finds when it reads the two slots.
-- No command writes to the slot of the last confirmed profile. If a write leaves the other slot
-  damaged, that profile is still the last confirmed one. Only a confirmation puts another in its
-  place.
-- A boot chooses the last confirmed profile, unless the newest one is a trial with a boot left. It
-  chooses that trial only once a durable save of its count, raised by one, has succeeded. It prints
-  no settings but those that it chose.
-- A later generation is newer than one up to 2,147,483,647 saves before it, across the wrap too. A
-  staged profile is always the newest, however many trials came before it.
-- Only the newest profile can become confirmed, and only if it has been booted and hasn't expired.
-- A slot that was written whole decodes to the same profile.
+These hold for whatever the two files contain, and whichever file operations fail.
+- **Reading.** A command reads the slots in DIR. Each is read from the file that it's saved to, and
+  the two have different paths. Only a missing file counts as empty. A file counts as damaged
+  exactly when its header or checksum is wrong, and one that was written whole decodes to the same
+  profile.
+- **Writing.** A command saves at most one slot, in DIR, and never the one where it found the last
+  confirmed profile. If that write leaves its slot damaged, the profile is still the last confirmed
+  one. Only a confirmation puts another in its place.
+- **Booting.** A boot chooses the last confirmed profile, unless the newest one is a trial with a
+  boot left and a durable save of its count has succeeded. That count leaves it one boot fewer. A
+  boot never chooses an expired profile. It goes on to print the settings that it chose, and no
+  others.
+- **Ordering.** A later generation is newer than one up to 2,147,483,647 saves before it, across the
+  wrap too. A staged profile is always the newest, however many trials came before it.
+- **Confirming.** A profile becomes confirmed only by a `confirm` that names its generation, and
+  only if it's the newest, has had a boot counted, and isn't marked as expired. A boot that falls
+  back from a used-up trial marks it so, unless that save fails (see NOTES.md).
+- **Success.** `stage` and `confirm` print their result and exit with 0 only after a durable save
+  has succeeded, or for a repeated `confirm`, a sync of DIR. `stage` syncs DIR before it overwrites
+  a slot. `status`, and a boot with no trial, sync it before they report, unless that sync fails.
+
+## Where the proofs stop
+- Each is about one run. They show which calls it makes to the library's `io.read`, `io.save` and
+  `io.sync`, and trust those and the disk to do as they say.
+- They show that a lock is taken before the slots are read, but not that it's the right one or is
+  still held. Nothing keeps out another program that changes DIR.
+- The last confirmed profile is the newest confirmed one that can be read. If its slot is damaged or
+  can't be read, the proofs speak of what's left.
+- They don't rule out a crash, such as running out of memory. That DIR isn't an empty path is
+  checked at run time.
 
 ## What's only tested
 - That the checksum notices damage: every truncation, flipped bit and tear of sample slots.
+- That slots written by the first release still read.
 - That what's saved is what the next run reads, so that a trial never gets too many boots and a
   confirmation lasts. This is tried under simulated kills, power cuts and disk failures, and with
   real kills.
 - That commands which run at the same time take turns.
-- Whole sequences of commands across the wrap, against a plain model.
-- That the chosen settings do get printed, and the command line, messages and exit codes.
+- Whole sequences of commands across the wrap, with torn slots, power cuts and a full disk, against
+  a plain model.
+- That a valid command succeeds on a working disk, and that `stage` reads the FILE that it's given.
+- The command line, the messages and warnings, and which exit code each failure gets.
