@@ -11,7 +11,7 @@
   boot. So give `confirm` the generation that the latest boot reported.
 - **How large may a profile be?** The spec gives no limit, so there's none. But a boot needs more
   memory than staging does, and one that runs out before it's counted doesn't use up the trial. So a
-  profile that only just fits when it's staged could stop every boot, until another is staged.
+  profile that only just fits when it's staged could stop every boot.
 - **What does a new device fall back to?** Nothing. Its first profile is on trial like any other,
   and if that isn't confirmed in time, a boot fails until another is staged.
 - **What counts as a save?** Staging does. Counting a boot and confirming keep the profile's

@@ -69,7 +69,7 @@ pub fn boot(folder: Path) -> Startup {
 
   // With no trial to record, it makes what it found durable, or else reports why it couldn't.
   claim if succeeds and result.found.record_boot() is none {
-    result.sync_failure is not none or io.sync(folder) returned _
+    has_synced(folder, result.sync_failure)
   }
 
   _lock = io.lock("{folder}/")
@@ -107,10 +107,7 @@ pub data Inspection { found: Slots, sync_failure: io.Error? }
 
 pub fn inspect(folder: Path) -> Inspection {
   claim if succeeds { last load(folder) returned found and found == result.found }
-  claim if succeeds {
-    result.sync_failure is not none or io.sync(folder) returned _
-  }
-
+  claim if succeeds { has_synced(folder, result.sync_failure) }
   claim save never called
 
   _lock = io.lock("{folder}/", shared: true)
@@ -178,6 +175,11 @@ pub proof fn sides_are_apart(folder: Path) {
 // The terms that the claims use.
 
 spec fn has_disk_failed() -> Bool { io.lock failed or io.sync failed or save failed }
+
+// The folder was synced, or else that was tried and there's a failure to warn of.
+spec fn has_synced(folder: Path, failure: io.Error?) -> Bool {
+  if failure is none { io.sync(folder) returned _ } else { io.sync(folder) failed }
+}
 
 // This is what the side's own file decodes to. If that couldn't be read, the slot is unreadable,
 // unless the file is missing.
