@@ -1,5 +1,6 @@
 // Two faults in a row, which the scenarios seldom try: a confirmation is cut off before it's
 // durable, and the power fails after the next operation has built on it.
+import sim
 import system { FakeDisk }
 
 with Fs, Disk, FileInfo, FileControl = FakeDisk.new()
@@ -72,4 +73,23 @@ test "a confirmation that a boot has relied on survives a power cut" {
   chosen = boot("dev").chosen
   Disk.restart(each(0..10))
   expect load("dev").last_confirmed() == chosen
+}
+
+// A boot that runs out of memory before it's counted would do so forever. Each spare copy of the
+// settings is memory that staging didn't need. slow/memory.py measures the real program.
+test "a boot takes memory only to read the slots, and to write one" {
+  size = 200_000
+  confirm("dev", try_out("x".repeat(each(0, size))))
+  trial = stage("dev", List.filled(each(0, size), u8(0)), 1)
+  needed = sim.bytes_allocated(() => {
+    _ = load("dev")
+    save("dev", trial)
+  })
+
+  if each(false, true) { Fs.free_bytes = 0 }
+
+  // Unless the disk is full, these start the trial, end it, and find it expired.
+  for _ in 0..3 {
+    expect sim.bytes_allocated(() => { _ = boot("dev") }) < needed + size / 2
+  }
 }
