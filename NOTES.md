@@ -9,9 +9,10 @@
   that can't write the trial's slot, or can't read it, leaves the files just as they were during the
   trial's last boot. To refuse this, the store would have to refuse every confirmation during a last
   boot. So give `confirm` the generation that the latest boot reported.
-- **How large may a profile be?** The spec gives no limit, so there's none. But a boot needs more
-  memory than staging does, and one that runs out before it's counted doesn't use up the trial. So a
-  profile that only just fits when it's staged could stop every boot.
+- **How large may a profile be?** The spec gives no limit, so there's none. A boot needs no more
+  memory than staging did. But one that runs out before it's counted doesn't use up the trial, so if
+  a device has less memory free at startup, a profile that only just fit could stop every boot. A
+  size limit that suits the tablets would leave a margin.
 - **What does a new device fall back to?** Nothing. Its first profile is on trial like any other,
   and if that isn't confirmed in time, a boot fails until another is staged.
 - **What counts as a save?** Staging does. Counting a boot and confirming keep the profile's

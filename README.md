@@ -28,10 +28,12 @@ starts with the last confirmed profile.
 The exit code is 1 for a refusal, such as having nothing to boot, 2 for a wrong command line or a
 file error, and 3 if the work was done but its output was lost.
 
-A profile can be any bytes. It has no size limit, but a boot needs about six times its size in
-memory. The slots are the files DIR/slot-a and DIR/slot-b. Each has a 32-bit generation, a state and
-the settings, all under one CRC-32C, which detects accidents but not tampering. src/slot.stet has
-the layout, src/slots.stet the rules, and src/store.stet the file operations.
+A profile can be any bytes. It has no size limit, but a boot needs up to four times the larger
+profile's size in memory, and staging needs at least as much.
+
+The slots are the files DIR/slot-a and DIR/slot-b. Each has a 32-bit generation, a state and the
+settings, all under one CRC-32C, which detects accidents but not tampering. src/slot.stet has the
+layout, src/slots.stet the rules, and src/store.stet the file operations.
 
 ## What's proved
 These hold for whatever the two files contain, and whichever file operations fail.
@@ -71,6 +73,8 @@ These hold for whatever the two files contain, and whichever file operations fai
 - That what's saved is what the next run reads, so that a trial never gets too many boots and a
   confirmation lasts. This is tried under simulated kills, power cuts and disk failures, and with
   real kills.
+- That a boot needs no more memory than staging did. slow/memory.py measures that, and is run by
+  hand.
 - That commands which run at the same time take turns.
 - Whole sequences of commands across the wrap, with torn slots, power cuts and a full disk, against
   a plain model.

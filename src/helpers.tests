@@ -20,7 +20,7 @@ pub fn confirm(generation: u32) {
 
 // Writes a slot's file directly, for a state that would take too long to reach.
 pub fn plant(name: Str, generation: u32, state: slot.State, settings: Str) {
-  profile = slot.Profile { generation, state, settings: settings.bytes }
+  profile = slot.Profile { generation, state, settings: Frozen.of(settings.bytes) }
   write_file("dev/{name}", slot.encode(profile))
 }
 

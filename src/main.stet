@@ -60,7 +60,7 @@ spec fn is_done(command: Command, output: [u8]) -> Bool {
     :stage(_, stage) => any store.stage(_, settings, boots) returned _ {
       boots == stage.boots and last io.Reader.read_all returned input and input == settings
     }
-    :boot => last store.boot returned startup and startup.chosen?.profile.settings == output
+    :boot => last store.boot returned startup and startup.chosen?.profile.settings.value == output
     :confirm(generation) => store.confirm(_, generation) returned _
     :status => store.inspect returned _ and store.save never called
   }
@@ -109,7 +109,7 @@ fn run_boot(folder: Path) -> List<u8> {
   startup = store.boot(folder)
   for line in messages.boot_report(startup) { log(line) }
   chosen = startup.chosen else fail slots.Refusal.nothing_to_boot
-  chosen.profile.settings
+  chosen.profile.settings.value
 }
 
 fn log(message: Str) { Log.line("profiles: {system.unquoted_line(message)}") }

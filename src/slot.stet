@@ -23,7 +23,8 @@ pub type State =
   | confirmed
   | expired  // Its boots ran out, and the device has been started without it.
 
-pub data Profile { generation: Generation, state: State, settings: List<u8> }
+// The settings are shared and never copied, since a boot mustn't need more memory than staging did.
+pub data Profile { generation: Generation, state: State, settings: Frozen<List<u8>> }
 
 pub Profile is Bytes { is_saved = true }
 

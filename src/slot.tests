@@ -4,7 +4,7 @@ fn staged() -> Profile {
   Profile {
     generation: 7,
     state: :trial(Trial { boots_used: 0, boots_allowed: 3 }),
-    settings: "brightness=80\n".bytes,
+    settings: Frozen.of("brightness=80\n".bytes),
   }
 }
 
@@ -24,7 +24,8 @@ test "slots that are already on devices still read" {
   )
 
   contents = codec.from_hex(hex) else panic("it's written in hex")
-  expect decode(contents) == :holds(Profile { generation, state, settings: "wifi=on\n".bytes })
+  expect decode(contents)
+    == :holds(Profile { generation, state, settings: Frozen.of("wifi=on\n".bytes) })
 }
 
 test "a slot that's cut short anywhere is damaged" (profile: Profile) {

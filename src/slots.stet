@@ -79,7 +79,7 @@ pub fn Slots.stage(self, take settings: List<u8>, boots: BootLimit) -> Entry {
   claim fails == (@a is :unreadable(_) or @b is :unreadable(_))
   claim if succeeds { spares_last_confirmed(self, result) }
   claim if succeeds { after(self, result).newest() == result }
-  claim if succeeds { result.profile.settings == old settings }
+  claim if succeeds { result.profile.settings.value == old settings }
   claim if succeeds {
     result.profile.state is :trial(trial) and trial.boots_used == 0 and trial.boots_allowed == boots
   }
@@ -97,7 +97,8 @@ pub fn Slots.stage(self, take settings: List<u8>, boots: BootLimit) -> Entry {
   @check_readable()
   side = @side_to_stage()
   state = slot.State.trial(Trial { boots_used: 0, boots_allowed: boots })
-  Entry { side, profile: Profile { generation: @generation_for(side), state, settings } }
+  generation = @generation_for(side)
+  Entry { side, profile: Profile { generation, state, settings: Frozen.of(settings) } }
 }
 
 // Until something is confirmed, each trial replaces the one before, so that an abandoned trial

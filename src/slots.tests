@@ -2,7 +2,7 @@ const top = u32.max_value()
 
 // Each profile's settings name its generation, so that a mix-up shows.
 fn profile(generation: u32, state: slot.State) -> Profile {
-  Profile { generation, state, settings: "profile {generation}".bytes }
+  Profile { generation, state, settings: Frozen.of("profile {generation}".bytes) }
 }
 
 fn confirmed(generation: u32) -> Slot { :holds(profile(generation, :confirmed)) }

@@ -27,8 +27,13 @@ pub fn stage(folder: Path, take settings: List<u8>, boots: BootLimit) -> Entry {
   // profile that it superseded is overwritten.
   io.sync(folder)
 
-  write = load(folder).stage(settings, boots)
+  found = load(folder)
+  write = found.stage(settings, boots)
   save(folder, write)
+
+  // A boot keeps both slots in memory while it saves, so this does too. Then a profile that's too
+  // large to boot runs out of memory here, before it's written.
+  _ = take found
   write
 }
 
