@@ -101,6 +101,25 @@ test "a slot that can't be read doesn't stop a boot" with scenarios {
   })
 }
 
+test "a store that can't be locked still boots the confirmed profile" with scenarios {
+  on_device(() => {
+    plant_confirmed("slot-a", 1, "good")
+    stage("risky", boots: 1)
+    before = slot_files()
+    main_host().edit_disk(disk => { disk.has_flock = false })
+    expect profiles("boot") == booted("good", [
+      "no trial can start, because the store couldn't be locked: \"dev/\": the disk or system doesn't support that",
+      "booting generation 1, confirmed",
+    ])
+
+    expect profiles("stage new.conf").exit_code == 2
+    expect slot_files() == before
+
+    main_host().edit_disk(disk => { disk.has_flock = true })
+    expect boot() == "risky"
+  })
+}
+
 test "boot and status warn of a store that can't be synced, and go on" with scenarios {
   on_device(() => {
     plant_confirmed("slot-a", 1, "good")
