@@ -47,7 +47,11 @@ pub data Startup {
 
 // A slot that can't be read or written doesn't fail a boot, since the device has to start.
 pub fn boot(folder: Path) -> Startup {
-  claim if fails { io.lock failed }
+  // Whatever goes wrong, it gives up only if it has looked for a confirmed profile and found none.
+  claim if fails {
+    io.lock failed and last load(folder) returned found and found.last_confirmed() is none
+  }
+
   claim if succeeds { last load(folder) returned found and found == result.found }
 
   // It chooses the last confirmed profile, unless the newest is a trial with a boot left, and the
