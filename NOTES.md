@@ -30,7 +30,7 @@
 
 ## Other rules that a user would notice
 - A boot that can't write, as on a full disk, skips the trial and starts the last confirmed profile.
-  It warns, and exits with 0.
+  It warns, and exits with 0. So does a boot whose lock fails, where other commands exit with 2.
 - A confirmation that was interrupted is made durable by the first `boot` or `status` that shows it.
   If the disk can't sync, they warn that a power cut may still undo it, and go on.
 - A boot that's killed after it was counted has still used up one of the trial's boots.

@@ -46,8 +46,8 @@ These hold for whatever the two files contain, and whichever file operations fai
   one. Only a confirmation puts another in its place.
 - **Booting.** A boot chooses the last confirmed profile, unless the newest one is a trial with a
   boot left and a durable save of its count has succeeded. That count leaves it one boot fewer. A
-  boot never chooses an expired profile. It goes on to print the settings that it chose, and no
-  others.
+  boot never chooses an expired profile, and gives up only if it finds no confirmed one. It goes on
+  to print the settings that it chose, and no others.
 - **Ordering.** A later generation is newer than one up to 2,147,483,647 saves before it, across the
   wrap too. A staged profile is always the newest, however many trials came before it.
 - **Confirming.** A profile becomes confirmed only by a `confirm` that names its generation, and
@@ -61,7 +61,8 @@ These hold for whatever the two files contain, and whichever file operations fai
 - Each is about one run. They show which calls it makes to the library's `io.read`, `io.save` and
   `io.sync`, and trust those and the disk to do as they say.
 - They show that a lock is taken before the slots are read, but not that it's the right one or is
-  still held. Nothing keeps out another program that changes DIR.
+  still held. A boot whose lock fails reads them anyway, and saves nothing. Nothing keeps out
+  another program that changes DIR.
 - The last confirmed profile is the newest confirmed one that can be read. If its slot is damaged or
   can't be read, the proofs speak of what's left.
 - They don't rule out a crash, such as running out of memory. That DIR isn't an empty path is

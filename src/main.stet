@@ -10,13 +10,19 @@ import ./store
 // A crash at startup would be costly, so indexes and conversions have to be proved safe.
 must only panic explicitly
 
-// A command reads the folder that it was given, and only after it has taken a lock.
+// A command reads the folder that it was given, and only after it has taken a lock. A boot reads it
+// even if the lock has failed.
 claim before store.load(folder) {
-  io.lock returned _ and last cli.read<Options> returned options and options.folder.path() == folder
+  last cli.read<Options> returned options
+    and options.folder.path() == folder
+    and (io.lock returned _ or (io.lock failed and options.command is :boot))
 }
 
-// A sync before the lock could miss what the command that holds it is about to write.
-claim before io.sync(_) { io.lock returned _ }
+// Nothing is written without the lock.
+claim before store.save(_, _) { io.lock returned _ }
+
+// A sync covers what the command reads only if it follows the lock, or else the read itself.
+claim before io.sync(_) { io.lock returned _ or store.load returned _ }
 
 // A command writes at most once, to the folder that it read, and never to the slot that has the
 // last confirmed profile. Files are changed in no other way.

@@ -120,6 +120,17 @@ test "a store that can't be locked still boots the confirmed profile" with scena
   })
 }
 
+test "a store that can't be locked doesn't boot a trial, even with nothing else" with scenarios {
+  on_device(() => {
+    stage("first", boots: 1)
+    main_host().edit_disk(disk => { disk.has_flock = false })
+    expect profiles("boot") == CommandResult {
+      exit_code: 2,
+      stderr: "profiles: \"dev/\": the disk or system doesn't support that\n",
+    }
+  })
+}
+
 test "boot and status warn of a store that can't be synced, and go on" with scenarios {
   on_device(() => {
     plant_confirmed("slot-a", 1, "good")

@@ -19,7 +19,9 @@ pub fn boot_report(startup: Startup) -> List<Text> {
     }
   }
 
-  if startup.write_failure is some(e) {
+  if startup.lock_failure is some(e) {
+    lines.push("no trial can start, because the store couldn't be locked: {e}")
+  } else if startup.write_failure is some(e) {
     lines.push("the trial was skipped, because this boot couldn't be recorded: {e}")
   } else if startup.found.record_boot() is some(write) and write.profile.state is :expired {
     lines.push("generation {write.profile.generation} has used up its trial boots")

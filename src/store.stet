@@ -37,15 +37,17 @@ pub fn stage(folder: Path, take settings: List<u8>, boots: BootLimit) -> Entry {
   write
 }
 
-// What a boot found, the profile that it chose, and why it couldn't write or sync, if it couldn't.
+// What a boot found, the profile that it chose, and why it couldn't lock, write or sync, if so.
 pub data Startup {
   found: Slots,
   chosen: Entry?,
+  lock_failure: io.Error? = none,
   write_failure: io.Error? = none,
   sync_failure: io.Error? = none,
 }
 
-// A slot that can't be read or written doesn't fail a boot, since the device has to start.
+// A slot that can't be read or written doesn't fail a boot, since the device has to start. Nor does
+// a lock that can't be taken.
 pub fn boot(folder: Path) -> Startup {
   // Whatever goes wrong, it gives up only if it has looked for a confirmed profile and found none.
   claim if fails {
@@ -57,7 +59,7 @@ pub fn boot(folder: Path) -> Startup {
   // It chooses the last confirmed profile, unless the newest is a trial with a boot left, and the
   // disk agrees to count that boot.
   claim if succeeds {
-    if slots.boots_left(result.found) > 0 and save never failed {
+    if slots.boots_left(result.found) > 0 and io.lock never failed and save never failed {
       result.chosen is some(trial)
         and slots.spends_a_boot(result.found, trial)
         and save(folder, trial) returned _
@@ -71,9 +73,12 @@ pub fn boot(folder: Path) -> Startup {
 
   // A boot that falls back from a used-up trial records that, or else reports why it couldn't.
   claim if succeeds and result.found.record_boot() is some(write) {
-    result.write_failure is not none or save(folder, write) returned _
+    result.lock_failure is not none
+      or result.write_failure is not none
+      or save(folder, write) returned _
   }
 
+  claim if succeeds { (result.lock_failure is none) == (io.lock never failed) }
   claim if succeeds { (result.write_failure is none) == (save never failed) }
 
   // With no trial to record, it makes what it found durable, or else reports why it couldn't.
@@ -81,7 +86,7 @@ pub fn boot(folder: Path) -> Startup {
     has_synced(folder, result.sync_failure)
   }
 
-  _lock = io.lock("{folder}/")
+  _lock = io.lock("{folder}/") catch e { return boot_unlocked(folder, e) }
   found = load(folder)
   fallback = found.last_confirmed()
   write = found.record_boot()
@@ -89,6 +94,13 @@ pub fn boot(folder: Path) -> Startup {
 
   save(folder, write) catch e { return Startup { found, chosen: fallback, write_failure: e } }
   Startup { found, chosen: if write.profile.state is :trial(_) { write } else { fallback } }
+}
+
+// Counting a trial's boot needs the lock. Reading doesn't, since each slot is replaced whole.
+fn boot_unlocked(folder: Path, take lock_failure: io.Error) -> Startup {
+  found = load(folder)
+  chosen = found.last_confirmed() else fail lock_failure
+  Startup { found, chosen, lock_failure, sync_failure: try_to_sync(folder) }
 }
 
 // It's safe to repeat this after a kill or a failure.
