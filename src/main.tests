@@ -275,6 +275,20 @@ test "profiles go on alternating across the wrap" with scenarios {
   })
 }
 
+test "every spelling of the folder names the same store" with scenarios {
+  folder =
+    each("dev", "./dev", "dev/../dev", "/here/./dev") + each("", "/", "//", "/.", "/./", "/./.")
+  on_device(() => {
+    plant_confirmed("slot-a", 1, "good")
+    expect run_command("{folder} stage new.conf").exit_code == 0
+    expect run_command("{folder} boot")
+      == booted("wifi=on\n", ["booting generation 2, on trial, 1 of 3 boots used"])
+    expect run_command("{folder} confirm 2").exit_code == 0
+    expect run_command("{folder} status").stdout == status()
+    expect status() == "slot a: generation 1, superseded\nslot b: generation 2, confirmed\n"
+  })
+}
+
 test "a mistake on the command line exits with 2, and makes no store" with scenarios {
   on_device(() => {
     expect profiles("stage x")
