@@ -108,7 +108,7 @@ test "a store that can't be locked still boots the confirmed profile" with scena
     before = slot_files()
     main_host().edit_disk(disk => { disk.has_flock = false })
     expect profiles("boot") == booted("good", [
-      "no trial can start, because the store couldn't be locked: \"dev/\": the disk or system doesn't support that",
+      "no trial can start, because the store couldn't be locked: \"dev/.\": the disk or system doesn't support that",
       "booting generation 1, confirmed",
     ])
 
@@ -126,7 +126,7 @@ test "a store that can't be locked doesn't boot a trial, even with nothing else"
     main_host().edit_disk(disk => { disk.has_flock = false })
     expect profiles("boot") == CommandResult {
       exit_code: 2,
-      stderr: "profiles: \"dev/\": the disk or system doesn't support that\n",
+      stderr: "profiles: \"dev/.\": the disk or system doesn't support that\n",
     }
   })
 }
@@ -296,7 +296,7 @@ test "a mistake on the command line exits with 2, and makes no store" with scena
     expect profiles("stage new.conf --boots 0").exit_code == 2
     expect profiles("confirm 4294967296").exit_code == 2
     expect profiles("status")
-      == CommandResult { exit_code: 2, stderr: "profiles: \"dev/\": no such file or folder\n" }
+      == CommandResult { exit_code: 2, stderr: "profiles: \"dev/.\": no such file or folder\n" }
     expect run_command("--help").stdout.contains("usage")
   })
 }

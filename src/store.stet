@@ -21,7 +21,7 @@ pub fn stage(folder: Path, take settings: List<u8>, boots: BootLimit) -> Entry {
   }
 
   io.make_folders(folder)
-  _lock = io.lock("{folder}/")
+  _lock = io.lock(lock_path(folder))
 
   // A confirmation that was killed may be visible but not yet durable. It has to be, before the
   // profile that it superseded is overwritten.
@@ -86,7 +86,7 @@ pub fn boot(folder: Path) -> Startup {
     has_synced(folder, result.sync_failure)
   }
 
-  _lock = io.lock("{folder}/") catch e { return boot_unlocked(folder, e) }
+  _lock = io.lock(lock_path(folder)) catch e { return boot_unlocked(folder, e) }
   found = load(folder)
   fallback = found.last_confirmed()
   write = found.record_boot()
@@ -116,7 +116,7 @@ pub fn confirm(folder: Path, generation: Generation) {
 
   claim if fails { has_disk_failed() or Slots.confirm failed }
 
-  _lock = io.lock("{folder}/")
+  _lock = io.lock(lock_path(folder))
   if load(folder).confirm(generation) is some(write) {
     save(folder, write)
   } else {
@@ -131,7 +131,7 @@ pub fn inspect(folder: Path) -> Inspection {
   claim if succeeds { has_synced(folder, result.sync_failure) }
   claim save never called
 
-  _lock = io.lock("{folder}/", shared: true)
+  _lock = io.lock(lock_path(folder), shared: true)
   Inspection { found: load(folder), sync_failure: try_to_sync(folder) }
 }
 
@@ -170,6 +170,10 @@ fn save(folder: Path, write: Entry) {
 
   io.save(slot_path(folder, write.side), slot.encode(write.profile))
 }
+
+// This can only name a folder, so a lock never makes a file in place of a missing one. With just a
+// slash added, a folder that was written as `dev/.` would be an invalid path.
+fn lock_path(folder: Path) -> Path { "{folder}/." }
 
 // This uses `inside`, since a proof can't see what an interpolated path holds.
 fn slot_path(folder: Path, side: Side) -> Path {
