@@ -1,5 +1,6 @@
 // Two faults in a row, which the scenarios seldom try: a confirmation is cut off before it's
 // durable, and the power fails after the next operation has built on it.
+import file_details
 import sim
 import system { FakeDisk }
 
@@ -52,6 +53,14 @@ test "a slot is empty only if its file is missing" {
   Fs.files["dev/slot-b/stray"] = []
   expect load("dev").b is :unreadable(_)
   expect stage("dev", "new".bytes, 1) fails slots.Refusal.unreadable(:b, _)
+}
+
+test "staging doesn't overwrite the confirmed profile that slot a links to" {
+  confirm("dev", try_out("good"))
+  io.rename("dev/slot-a", "dev/slot-b")
+  file_details.make_symlink("slot-b", "dev/slot-a")
+  _ = stage("dev", "risky".bytes, 1) catch _ {}
+  expect confirmed_settings() == "good"
 }
 
 test "a confirmation that's repeated survives a power cut" {
