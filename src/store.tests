@@ -63,6 +63,28 @@ test "staging doesn't overwrite the confirmed profile that slot a links to" {
   expect confirmed_settings() == "good"
 }
 
+type Link = symbolic | symbolic_chain | hard
+
+test "however one slot is linked to the other, a trial falls back to the confirmed profile" {
+  confirm("dev", try_out("good"))
+  side = each(Side.all)
+  (file, link) = (slot_path("dev", side), slot_path("dev", side.other()))
+  if side is :b { io.rename(link, file) }
+  target: Path = if side is :a { "slot-a" } else { "slot-b" }
+  match each(Link.all) {
+    :symbolic => file_details.make_symlink(target, link)
+    :symbolic_chain => {
+      file_details.make_symlink(target, "dev/alias")
+      file_details.make_symlink("alias", link)
+    }
+    :hard => file_details.make_hard_link(file, link)
+  }
+
+  _ = stage("dev", "risky".bytes, 1) catch _ {}
+  _ = boot("dev")
+  expect boot("dev").chosen?.profile.settings.utf8_lossy() == "good"
+}
+
 test "a confirmation that's repeated survives a power cut" {
   confirm("dev", interrupt_confirmation())
   Disk.restart(each(0..10))
