@@ -37,6 +37,7 @@
 - A slot that can't be read, or is whole but in an unknown format, may hold the last confirmed
   profile. So `stage` and `confirm` refuse until it's mended or removed, while `boot` warns and goes
   on with the other slot.
+- If one slot is a link to the other, `stage` refuses until the link is removed.
 - If the last confirmed slot itself is damaged or can't be read, a boot warns and uses what the
   other slot has, which may be the profile that was confirmed before it.
 - The first generation is 1, and 0 follows 4,294,967,295. A damaged slot's number may be used again.

@@ -76,6 +76,7 @@ These hold for whatever the two files contain, and whichever file operations fai
   real kills.
 - That a boot needs no more memory than staging did. slow/memory.py measures that, and is run by
   hand.
+- That `stage` refuses slots that are links to one file.
 - That commands which run at the same time take turns.
 - Whole sequences of commands across the wrap, with torn slots, power cuts and a full disk, against
   a plain model.

@@ -15,6 +15,7 @@ pub data Entry { side: Side, profile: Profile }
 
 pub type Refusal =
   | unreadable(Side, reason: Text)
+  | same_file
   | nothing_to_boot
   | not_on_trial(Generation)
   | never_booted(Generation)

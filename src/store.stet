@@ -17,7 +17,7 @@ pub fn stage(folder: Path, take settings: List<u8>, boots: BootLimit) -> Entry {
 
   claim before save(_, _) { io.sync(folder) returned _ }
   claim if fails {
-    has_disk_failed() or io.make_folders failed or Slots.stage failed
+    has_disk_failed() or io.make_folders failed or Slots.stage failed or check_apart failed
   }
 
   io.make_folders(folder)
@@ -29,12 +29,20 @@ pub fn stage(folder: Path, take settings: List<u8>, boots: BootLimit) -> Entry {
 
   found = load(folder)
   write = found.stage(settings, boots)
+  check_apart(folder)
   save(folder, write)
 
   // A boot keeps both slots in memory while it saves, so this does too. Then a profile that's too
   // large to boot runs out of memory here, before it's written.
   _ = take found
   write
+}
+
+// If one slot is a link to the other, a save could replace what both of them hold.
+fn check_apart(folder: Path) {
+  claim succeeds == (io.is_same_file returned false)
+
+  if io.is_same_file(slot_path(folder, :a), slot_path(folder, :b)) { fail slots.Refusal.same_file }
 }
 
 // What a boot found, the profile that it chose, and why it couldn't lock, write or sync, if so.

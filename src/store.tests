@@ -59,7 +59,7 @@ test "staging doesn't overwrite the confirmed profile that slot a links to" {
   confirm("dev", try_out("good"))
   io.rename("dev/slot-a", "dev/slot-b")
   file_details.make_symlink("slot-b", "dev/slot-a")
-  _ = stage("dev", "risky".bytes, 1) catch _ {}
+  expect stage("dev", "risky".bytes, 1) fails slots.Refusal.same_file
   expect confirmed_settings() == "good"
 }
 
