@@ -3,18 +3,27 @@
 ## Open questions about the spec
 - **May a profile that has never booted be confirmed?** No, since a trial is there to show that the
   device starts. The store only knows that a boot was counted, and not that its settings arrived.
+  So a trial can be confirmed without having run, if its boot was killed after the count, or fell
+  back because the count's last sync failed.
 - **May a trial be confirmed once its boots are used up?** Yes while its last boot is still the one
   that's running, and no once a boot has recorded that it fell back.
 - **And after a fallback that couldn't be recorded?** Yes, until a later boot records it. A boot
-  that can't write the trial's slot, or can't read it, leaves the files just as they were during the
-  trial's last boot. To refuse this, the store would have to refuse every confirmation during a last
-  boot. So give `confirm` the generation that the latest boot reported.
+  that can't lock the store, or can't write or read the trial's slot, leaves the files just as they
+  were during the trial's last boot. To refuse this, the store would have to refuse every
+  confirmation during a last boot. So give `confirm` the generation that the latest boot reported.
 - **How large may a profile be?** The spec gives no limit, so there's none. A boot needs no more
   memory than staging did. But one that runs out before it's counted doesn't use up the trial, so if
   a device has less memory free at startup, a profile that only just fit could stop every boot. A
   size limit that suits the tablets would leave a margin.
 - **What does a new device fall back to?** Nothing. Its first profile is on trial like any other,
   and if that isn't confirmed in time, a boot fails until another is staged.
+- **May a generation's number be used twice?** Yes, once its slot is damaged. A `confirm` that was
+  meant for the lost profile then confirms the one staged in its place, if that has booted. To rule
+  this out, the counter would have to be kept outside the slots.
+- **How long may a boot wait for the lock?** For as long as it's held, and anyone who may read the
+  folder can hold it. With a time limit, the boot could give up and start the confirmed profile.
+- **Who may read the settings?** Whoever the umask allows, even if the staged file was private. If
+  profiles hold passwords, make the folder private before the first `stage`.
 - **What counts as a save?** Staging does. Counting a boot and confirming keep the profile's
   generation, so that one number names it from the first boot to the confirmation.
 
@@ -40,7 +49,7 @@
 - If one slot is a link to the other, `stage` refuses until the link is removed.
 - If the last confirmed slot itself is damaged or can't be read, a boot warns and uses what the
   other slot has, which may be the profile that was confirmed before it.
-- The first generation is 1, and 0 follows 4,294,967,295. A damaged slot's number may be used again.
+- The first generation is 1, and 0 follows 4,294,967,295.
 - After 2,147,483,647 stagings with no confirmation, the count starts again just after the confirmed
   profile's, since one more would look older than it.
 - Only `stage` makes the store's folder. For the other commands, a missing one is an error.

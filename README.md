@@ -52,7 +52,7 @@ These hold for whatever the two files contain, and whichever file operations fai
   wrap too. A staged profile is always the newest, however many trials came before it.
 - **Confirming.** A profile becomes confirmed only by a `confirm` that names its generation, and
   only if it's the newest, has had a boot counted, and isn't marked as expired. A boot that falls
-  back from a used-up trial marks it so, unless that save fails (see NOTES.md).
+  back from a used-up trial marks it so, unless the lock or that save fails (see NOTES.md).
 - **Success.** `stage` and `confirm` print their result and exit with 0 only after a durable save
   has succeeded, or for a repeated `confirm`, a sync of DIR. `stage` syncs DIR before it overwrites
   a slot. `status`, and a boot with no trial, sync it before they report, unless that sync fails.

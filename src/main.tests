@@ -239,7 +239,7 @@ test "the next boot that can write records the fallback, which ends the trial" w
   })
 }
 
-test "a trial that was only ever skipped can't be confirmed" with scenarios {
+test "a trial whose boot was never counted can't be confirmed" with scenarios {
   on_device(() => {
     plant_confirmed("slot-a", 1, "good")
     stage("risky", boots: 1)
@@ -247,6 +247,20 @@ test "a trial that was only ever skipped can't be confirmed" with scenarios {
     expect boot() == "good"
     set_disk_fault(:ok)
     expect profiles("confirm 2") == refused("generation 2 hasn't been booted yet")
+  })
+}
+
+// The count was in place when the folder's sync failed, so the slots look as if it had booted.
+test "a trial that's skipped at the last sync has used a boot, and can be confirmed"
+    with scenarios {
+  on_device(() => {
+    plant_confirmed("slot-a", 1, "good")
+    stage("risky", boots: 1)
+    main_host().edit_disk(disk => { disk.syncs_before_failure = 1 })
+    expect boot() == "good"
+    main_host().edit_disk(disk => { disk.syncs_before_failure = none })
+    expect status().ends_with("generation 2, on trial, 1 of 1 boots used\n")
+    confirm(2)
   })
 }
 
