@@ -34,6 +34,19 @@ claim before store.save(folder, write) {
 
 claim never uses files except [files.read, store.save, io.make_folders, io.lock, io.sync]
 
+// No save brings in more than 1,048,576 bytes of settings. Larger ones were already in that slot.
+claim before store.save(folder, write) {
+  write.profile.settings.size <= 1_048_576
+    or (last store.load(folder) returned found
+      and found.at(write.side) is :holds(held)
+      and held.settings == write.profile.settings)
+}
+
+// A folder is made only for a profile that has been read whole, and is within that limit.
+claim before io.make_folders(_, _) {
+  last io.Reader.read_all returned input and input.size <= 1_048_576
+}
+
 // A profile is saved as confirmed only if it has been booted, and the command line asks to confirm
 // its generation.
 claim before store.save(folder, write) {
