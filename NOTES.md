@@ -11,10 +11,6 @@
   that can't lock the store, or can't write or read the trial's slot, leaves the files just as they
   were during the trial's last boot. To refuse this, the store would have to refuse every
   confirmation during a last boot. So give `confirm` the generation that the latest boot reported.
-- **How large may a profile be?** The spec gives no limit, so there's none. A boot needs no more
-  memory than staging did. But one that runs out before it's counted doesn't use up the trial, so if
-  a device has less memory free at startup, a profile that only just fit could stop every boot. A
-  size limit that suits the tablets would leave a margin.
 - **What does a new device fall back to?** Nothing. Its first profile is on trial like any other,
   and if that isn't confirmed in time, a boot fails until another is staged.
 - **May a generation's number be used twice?** Yes, once its slot is damaged. A `confirm` that was
@@ -36,6 +32,7 @@
    than the trial allows, wherever the process is killed.
 5. A profile becomes permanent only when it's confirmed, and once I'm told so, it stays permanent
    until I confirm another.
+6. No profile over 1,048,576 bytes is ever staged, and refusing one changes nothing.
 
 ## Other rules that a user would notice
 - A boot that can't write, as on a full disk, skips the trial and starts the last confirmed profile.

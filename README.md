@@ -28,8 +28,9 @@ starts with the last confirmed profile.
 The exit code is 1 for a refusal, such as having nothing to boot, 2 for a wrong command line or a
 file error, and 3 if the work was done but its output was lost.
 
-A profile can be any bytes. It has no size limit, but a boot needs up to four times the larger
-profile's size in memory, and staging needs at least as much.
+A profile can be any bytes, and **at most 1,048,576** of them. Given more, `stage` exits with 1 and
+changes nothing. A larger profile that's already in a slot can still be booted and confirmed. A boot
+needs up to four times the larger profile's size in memory.
 
 The slots are the files DIR/slot-a and DIR/slot-b. Each has a 32-bit generation, a state and the
 settings, all under one CRC-32C, which detects accidents but not tampering. src/slot.stet has the
@@ -44,6 +45,8 @@ These hold for whatever the two files contain, and whichever file operations fai
 - **Writing.** A command saves at most one slot, in DIR, and never the one where it found the last
   confirmed profile. If that write leaves its slot damaged, the profile is still the last confirmed
   one. Only a confirmation puts another in its place.
+- **Size.** Settings of more than 1,048,576 bytes are never saved, except to the slot that already
+  held them, and no folder is made for them.
 - **Booting.** A boot chooses the last confirmed profile, unless the newest one is a trial with a
   boot left and a durable save of its count has succeeded. That count leaves it one boot fewer. A
   boot never chooses an expired profile, and gives up only if it finds no confirmed one. It goes on
@@ -76,6 +79,7 @@ These hold for whatever the two files contain, and whichever file operations fai
   real kills.
 - That a boot needs no more memory than staging did. slow/memory.py measures that, and is run by
   hand.
+- That a profile of exactly 1,048,576 bytes is accepted, and that endless input is refused.
 - That `stage` refuses slots that are links to one file.
 - That commands which run at the same time take turns.
 - Whole sequences of commands across the wrap, with torn slots, power cuts and a full disk, against

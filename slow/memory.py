@@ -10,19 +10,18 @@ import subprocess
 import sys
 import tempfile
 
-MB = 1_000_000
-SIZES = [0, 30 * MB, 100 * MB]
-NOISE = 2 * MB  # Two runs of one command differ by a few hundred KB.
+KB = 1024
+SIZES = [0, 300 * KB, 1_048_576]
+NOISE = 512 * KB  # Two runs of one command differ by a few hundred KB.
 
 
 def peak_memory(*arguments):
     """Runs a command that has to succeed, and returns the most bytes that it had in memory."""
-    child = subprocess.Popen(
-        [sys.argv[1], *arguments], stdout=subprocess.DEVNULL, stderr=subprocess.DEVNULL
+    # This uses GNU time, since a child of Python's would count Python's own memory, which is more.
+    run = subprocess.run(
+        ["time", "-f", "%M", sys.argv[1], *arguments], capture_output=True, check=True
     )
-    _, status, usage = os.wait4(child.pid, 0)
-    assert status == 0, f"{arguments} failed"
-    return usage.ru_maxrss * 1024
+    return int(run.stderr.split()[-1]) * KB
 
 
 def stage(folder, size):
@@ -48,8 +47,8 @@ for confirmed_size, trial_size in itertools.product(SIZES, SIZES):
     fits = booting <= staging + NOISE
     has_failed |= not fits
     print(
-        f"{'ok  ' if fits else 'FAIL'} {trial_size // MB} MB on trial beside {confirmed_size // MB}"
-        f" MB: staged in {staging // MB} MB, booted in {booting // MB} MB"
+        f"{'ok  ' if fits else 'FAIL'} {trial_size // KB} KB on trial beside {confirmed_size // KB}"
+        f" KB: staged in {staging // KB} KB, booted in {booting // KB} KB"
     )
 
 sys.exit(has_failed)

@@ -107,7 +107,7 @@ fn run(options: Options) -> List<u8> {
   folder = options.folder.path()
   match options.command {
     :stage(file, stage) => {
-      settings = io.reader_or_stdin(file.path()).read_all()
+      settings = read_settings(file)
       messages.staged(store.stage(folder, settings, stage.boots)).into_bytes()
     }
     :boot => run_boot(folder)
@@ -120,6 +120,14 @@ fn run(options: Options) -> List<u8> {
       if inspection.sync_failure is some(e) { log(messages.not_synced(e)) }
       messages.status(inspection.found).into_bytes()
     }
+  }
+}
+
+// This stops just past the limit, so input that never ends is refused too.
+fn read_settings(file: cli.FileOrDash) -> List<u8> {
+  io.reader_or_stdin(file.path())
+      .read_all(slots.max_staged_bytes) catch io.Error { reason: :too_large, .. } {
+    fail slots.Refusal.too_large
   }
 }
 

@@ -44,6 +44,8 @@ pub fn refusal(reason: Refusal) -> Text {
   match reason {
     :unreadable(side, why) => "nothing was changed, because slot {side.name} can't be read: {why}"
     :same_file => "nothing was changed, because one slot is a link to the other"
+    :too_large =>
+      "nothing was changed, because the profile is larger than {slots.max_staged_bytes} bytes"
     :nothing_to_boot => "there's no confirmed profile to boot"
     :not_on_trial(generation) => "generation {generation} isn't on trial"
     :never_booted(generation) => "generation {generation} hasn't been booted yet"

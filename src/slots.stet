@@ -2,6 +2,9 @@
 import ./generations { Generation }
 import ./slot { BootLimit, Profile, Slot, Trial }
 
+// Only staging is limited, so that a larger profile that's already on a device still boots.
+pub const max_staged_bytes = 1_048_576
+
 pub type Side = a | b
 
 pub fn Side.other(self) -> Side {
@@ -16,6 +19,7 @@ pub data Entry { side: Side, profile: Profile }
 pub type Refusal =
   | unreadable(Side, reason: Text)
   | same_file
+  | too_large
   | nothing_to_boot
   | not_on_trial(Generation)
   | never_booted(Generation)

@@ -23,9 +23,9 @@ expect_boot() {
   cmp "$1" out
 }
 
-# The trial's settings are large, and aren't text.
+# The trial's settings are as large as they may be, and aren't text.
 printf 'wifi=on\n' > good.conf
-head -c 50000000 /dev/urandom > risky.conf
+head -c 1048576 /dev/urandom > risky.conf
 
 expect_exit 0 "$PROGRAM" dev stage good.conf
 expect_exit 1 "$PROGRAM" dev confirm 1
@@ -41,15 +41,41 @@ expect_boot good.conf
 
 # A half-written one is passed over.
 expect_exit 0 "$PROGRAM" dev stage - < risky.conf
-head -c 25000000 dev/slot-b > torn
+head -c 500000 dev/slot-b > torn
 cp torn dev/slot-b
 expect_boot good.conf
 expect_exit 0 "$PROGRAM" dev status
 expect_text out 'slot b: damaged'
 
+# One more byte is refused, and so is input that never ends.
+expect_too_large() {
+  expect_exit 1 "$PROGRAM" unmade stage "$1"
+  expect_text err 'nothing was changed, because the profile is larger than 1048576 bytes'
+  [ ! -s out ]
+  [ ! -e unmade ]
+}
+
+head -c 1048577 /dev/urandom > over.conf
+expect_too_large over.conf
+expect_too_large - < over.conf
+expect_too_large /dev/zero
+yes | expect_too_large -
+
+# A larger trial that's already in a slot still runs. A release with no limit wrote just these bytes
+# for huge.conf, as generation 2 with three boots.
+seq 7000000 | head -c 50000000 | LC_ALL=C tr 012 '\000\200\377' > huge.conf
+{
+  printf 'SLOT\367\205\240\000\203\066\004\016\023\307\112\002\133\200\360\372\002'
+  cat huge.conf
+  printf '\301\244\104\202\331\023\267\372\000\003'
+} > huge-slot
+cp huge-slot dev/slot-b
+for _ in 1 2 3; do expect_boot huge.conf; done
+expect_boot good.conf
+
 # Boots that are killed at different moments never hand over more of a trial than it allows. Even
 # its first byte counts as a handover.
-expect_exit 0 "$PROGRAM" dev stage risky.conf --boots 3
+cp huge-slot dev/slot-b
 handovers=0
 for delay in 0.01 0.03 0.05 0.07 0.09 0.11 0.13 0.15 0.2 60 60 60; do
   timeout -s KILL "$delay" "$PROGRAM" dev boot > out 2> err || [ $? = 137 ]
