@@ -18,6 +18,16 @@ claim before store.load(folder) {
     and (io.lock returned _ or (io.lock failed and options.command is :boot))
 }
 
+// A command asks for one lock. A boot waits 5 seconds for it, and the others as long as it takes.
+claim before io.lock(_, wait, _) {
+  io.lock never called
+    and last cli.read<Options> returned options
+    and wait == if options.command is :boot { 5s } else { forever }
+}
+
+// Nor does it sleep anywhere else.
+claim never uses Timer except [io.lock]
+
 // Nothing is written without the lock.
 claim before store.save(_, _) { io.lock returned _ }
 
