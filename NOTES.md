@@ -16,8 +16,6 @@
 - **May a generation's number be used twice?** Yes, once its slot is damaged. A `confirm` that was
   meant for the lost profile then confirms the one staged in its place, if that has booted. To rule
   this out, the counter would have to be kept outside the slots.
-- **How long may a boot wait for the lock?** For as long as it's held, and anyone who may read the
-  folder can hold it. With a time limit, the boot could give up and start the confirmed profile.
 - **Who may read the settings?** Whoever the umask allows, even if the staged file was private. If
   profiles hold passwords, make the folder private before the first `stage`.
 - **What counts as a save?** Staging does. Counting a boot and confirming keep the profile's
@@ -33,6 +31,8 @@
 5. A profile becomes permanent only when it's confirmed, and once I'm told so, it stays permanent
    until I confirm another.
 6. No profile over 1,048,576 bytes is ever staged, and refusing one changes nothing.
+7. Whoever holds the lock, a tablet with a confirmed profile starts, and no trial is handed over
+   uncounted.
 
 ## Other rules that a user would notice
 - A boot that can't write, as on a full disk, skips the trial and starts the last confirmed profile.
@@ -50,4 +50,3 @@
 - After 2,147,483,647 stagings with no confirmation, the count starts again just after the confirmed
   profile's, since one more would look older than it.
 - Only `stage` makes the store's folder. For the other commands, a missing one is an error.
-- A command waits for any other that's using the same store.

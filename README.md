@@ -32,6 +32,11 @@ A profile can be any bytes, and **at most 1,048,576** of them. Given more, `stag
 changes nothing. A larger profile that's already in a slot can still be booted and confirmed. A boot
 needs up to four times the larger profile's size in memory.
 
+Commands take turns by locking DIR. A boot waits **at most 5 seconds** for that lock. After that it
+warns, prints the last confirmed profile and exits with 0. It writes nothing, and uses none of a
+trial's boots. With nothing confirmed, it prints nothing and exits with 2. The other commands wait
+as long as it takes.
+
 The slots are the files DIR/slot-a and DIR/slot-b. Each has a 32-bit generation, a state and the
 settings, all under one CRC-32C, which detects accidents but not tampering. src/slot.stet has the
 layout, src/slots.stet the rules, and src/store.stet the file operations.
@@ -51,6 +56,8 @@ These hold for whatever the two files contain, and whichever file operations fai
   boot left and a durable save of its count has succeeded. That count leaves it one boot fewer. A
   boot never chooses an expired profile, and gives up only if it finds no confirmed one. It goes on
   to print the settings that it chose, and no others.
+- **Waiting.** A command asks for the lock at most once, and sleeps nowhere else. A boot asks to
+  wait 5 seconds, and the others without limit.
 - **Ordering.** A later generation is newer than one up to 2,147,483,647 saves before it, across the
   wrap too. A staged profile is always the newest, however many trials came before it.
 - **Confirming.** A profile becomes confirmed only by a `confirm` that names its generation, and
@@ -61,8 +68,8 @@ These hold for whatever the two files contain, and whichever file operations fai
   a slot. `status`, and a boot with no trial, sync it before they report, unless that sync fails.
 
 ## Where the proofs stop
-- Each is about one run. They show which calls it makes to the library's `io.read`, `io.save` and
-  `io.sync`, and trust those and the disk to do as they say.
+- Each is about one run. They show which calls it makes to the library's `io.read`, `io.save`,
+  `io.sync` and `io.lock`, and trust those and the disk to do as they say.
 - They show that a lock is taken before the slots are read, but not that it's the right one or is
   still held. A boot whose lock fails reads them anyway, and saves nothing. Nothing keeps out
   another program that changes DIR.
@@ -81,7 +88,7 @@ These hold for whatever the two files contain, and whichever file operations fai
   hand.
 - That a profile of exactly 1,048,576 bytes is accepted, and that endless input is refused.
 - That `stage` refuses slots that are links to one file.
-- That commands which run at the same time take turns.
+- That commands which run at the same time take turns, and that a boot stops waiting in time.
 - Whole sequences of commands across the wrap, with torn slots, power cuts and a full disk, against
   a plain model.
 - That a valid command succeeds on a working disk, and that `stage` reads the FILE that it's given.

@@ -1,6 +1,7 @@
 // Kills, power cuts, failing disks and commands that run at the same time.
+import sim
 import tasks
-import server/scenarios { check_all_or_nothing, check_concurrent, power_loss }
+import server/scenarios { check_all_or_nothing, check_concurrent, power_loss, run_command }
 import ./helpers { boot, confirm, plant_confirmed, profiles, stage, status }
 import ./main
 
@@ -69,5 +70,52 @@ table Command | arguments: Str {
 
 test "two commands at once act as if one ran after the other" with scenarios {
   (first, second) = (each(Command.all), each(Command.all))
+
+  // These pauses outlast a boot's wait for the lock, so the next test has these pairs.
+  if second is :boot { return }
   during_trial(() => check_concurrent(first.arguments, second.arguments, reads: ["dev status"]))
+}
+
+const max_file_operations = 60
+
+test "a boot takes its turn with a command that stalls for less than 5 s" with scenarios {
+  (first, operation) = (each(Command.all), each(1..=max_file_operations))
+  during_trial(() => {
+    before = status()
+    (stalled, meanwhile) = sim.pause_at_file_operation(
+      operation,
+      4s,
+      () => run_command(first.arguments),
+      _ => profiles("boot"),
+    )
+
+    booted = meanwhile else return
+    expect operation < max_file_operations  // So no operation was left out.
+    expect stalled.exit_code == 0 and booted.exit_code == 0
+    after = status()
+    [slot_a, slot_b] = after.lines() else panic("there's a line for each slot")
+    expect slot_b
+      == "slot b: generation 2, {if first is :confirm { "superseded" } else { "confirmed" }}"
+    match first {
+      :stage => {
+        expect stalled.stdout == "staged in slot a: generation 4, on trial, 0 of 3 boots used\n"
+        expect (booted.stdout, slot_a) is (
+          "new",
+          "slot a: generation 4, on trial, 1 of 3 boots used",
+        ) | ("risky", "slot a: generation 4, on trial, 0 of 3 boots used")
+      }
+      :boot => {
+        expect [stalled.stdout, booted.stdout].sorted() == ["good", "risky"]
+        expect slot_a == "slot a: generation 3, expired without being confirmed"
+      }
+      :confirm => {
+        expect stalled.stdout == "generation 3 is confirmed\n" and booted.stdout == "risky"
+        expect slot_a == "slot a: generation 3, confirmed"
+      }
+      :status => {
+        expect (stalled.stdout == before or stalled.stdout == after) and booted.stdout == "risky"
+        expect slot_a == "slot a: generation 3, on trial, 2 of 2 boots used"
+      }
+    }
+  })
 }

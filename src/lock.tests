@@ -1,21 +1,74 @@
 // Another program holds the store's lock.
 import io
-import server/scenarios { main_host, start_command }
-import ./helpers { plant_confirmed }
+import server/scenarios { CommandResult, HostProcess, main_host, start_command }
+import ./helpers { boot, booted, plant_confirmed, slot_files, stage }
 import ./main
 
-fn while_locked(shared: Bool, scene: fn()) {
-  _lock = main_host().run_function(() => io.lock("dev/", shared: shared))
-  scene()
+// The simulated disk takes a few milliseconds on top of the wait.
+const boot_deadline = 5s + 100ms
+
+fn hold_lock(shared: Bool) -> io.Lock {
+  main_host().run_function(() => io.lock("dev/", shared: shared))
 }
 
-test "a reader that keeps the lock doesn't keep the device from starting" with scenarios {
-  scenarios.run(main.main, autostart: false, () => {
+fn result_within(process: HostProcess, limit: Duration) -> CommandResult? {
+  exit_code = try process.wait_for_exit(limit)
+  CommandResult { exit_code, stdout: process.stdout(), stderr: process.stderr() }
+}
+
+fn with_trial(scene: fn()) {
+  scenarios.run(main.main, autostart: false, files: [("new.conf", "new")], () => {
     plant_confirmed("slot-a", 1, "good")
-    while_locked(shared: true, () => {
-      process = start_command("dev boot")
-      expect process.wait_for_exit(20s) == 0
-      expect process.stdout() == "good"
-    })
+    stage("risky", boots: 1)
+    scene()
+  })
+}
+
+test "a boot that's kept out for 5 s starts the confirmed profile, and writes nothing"
+    with scenarios {
+  with_trial(() => {
+    // The trial is unused, used up or expired.
+    for _ in 0..each(0..=2) { _ = boot() }
+    before = slot_files()
+    _lock = hold_lock(shared: each(true, false))
+    expect result_within(start_command("dev boot"), boot_deadline) == booted("good", [
+      "no trial can start, because the store couldn't be locked: \"dev/.\": it's busy",
+      "booting generation 1, confirmed",
+    ])
+
+    expect slot_files() == before
+  })
+}
+
+test "a boot that's kept out with nothing confirmed exits with 2" with scenarios {
+  scenarios.run(main.main, autostart: false, () => {
+    stage("first", boots: 1)
+    before = slot_files()
+    _lock = hold_lock(shared: each(true, false))
+    expect result_within(start_command("dev boot"), boot_deadline)
+      == CommandResult { exit_code: 2, stderr: "profiles: \"dev/.\": it's busy\n" }
+    expect slot_files() == before
+  })
+}
+
+test "a boot that gets the lock in time starts the trial" with scenarios {
+  with_trial(() => {
+    lock = hold_lock(shared: each(true, false))
+    process = start_command("dev boot")
+    expect process.wait_for_exit(4900ms) is none
+    _ = take lock
+    expect result_within(process, 1s)
+      == booted("risky", ["booting generation 2, on trial, 1 of 1 boots used"])
+  })
+}
+
+test "the other commands wait as long as it takes" with scenarios {
+  with_trial(() => {
+    expect boot() == "risky"
+    lock = hold_lock(shared: false)
+    process = start_command(each("dev stage new.conf", "dev confirm 2", "dev status"))
+    expect process.wait_for_exit(2m) is none
+    _ = take lock
+    expect process.wait_for_exit(1s) == 0
   })
 }

@@ -6,6 +6,8 @@ import ./generations { Generation }
 import ./slot { BootLimit, Slot }
 import ./slots { Entry, Side, Slots }
 
+const boot_lock_wait = 5s
+
 pub fn stage(folder: Path, take settings: List<u8>, boots: BootLimit) -> Entry {
   // It succeeds only once the write that the rules chose is durable, in the folder that it read.
   claim if succeeds {
@@ -55,7 +57,7 @@ pub data Startup {
 }
 
 // A slot that can't be read or written doesn't fail a boot, since the device has to start. Nor does
-// a lock that can't be taken.
+// a lock that can't be taken in time.
 pub fn boot(folder: Path) -> Startup {
   // Whatever goes wrong, it gives up only if it has looked for a confirmed profile and found none.
   claim if fails {
@@ -94,7 +96,7 @@ pub fn boot(folder: Path) -> Startup {
     has_synced(folder, result.sync_failure)
   }
 
-  _lock = io.lock(lock_path(folder)) catch e { return boot_unlocked(folder, e) }
+  _lock = io.lock(lock_path(folder), boot_lock_wait) catch e { return boot_unlocked(folder, e) }
   found = load(folder)
   fallback = found.last_confirmed()
   write = found.record_boot()
