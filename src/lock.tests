@@ -1,8 +1,10 @@
 // Another program holds the store's lock.
 import io
+import sim
 import server/scenarios { CommandResult, HostProcess, main_host, start_command }
-import ./helpers { boot, booted, plant_confirmed, slot_files, stage }
+import ./helpers { boot, booted, plant, plant_confirmed, profiles, slot_files, stage }
 import ./main
+import ./slot { Trial }
 
 // The simulated disk takes a few milliseconds on top of the wait.
 const boot_deadline = 5s + 100ms
@@ -70,5 +72,31 @@ test "the other commands wait as long as it takes" with scenarios {
     expect process.wait_for_exit(2m) is none
     _ = take lock
     expect process.wait_for_exit(1s) == 0
+  })
+}
+
+const max_file_operations = 30
+
+// Boots without the lock, and lets its holder change the slots at each point of that boot in turn.
+// The lock fails at once here, since each try during a wait would be one more point.
+fn boot_during(change: concurrent fn()) -> CommandResult {
+  main_host().edit_disk(disk => { disk.has_flock = false })
+  operation = each(1..=max_file_operations)
+  (startup, changed) =
+    sim.pause_at_file_operation(operation, 1m, () => profiles("boot"), _ => change())
+  if operation == max_file_operations { expect changed is none }  // So no operation was left out.
+  startup
+}
+
+test "a boot without the lock starts while a trial is confirmed and another staged" with scenarios {
+  scenarios.run(main.main, autostart: false, () => {
+    plant("slot-a", 3, :trial(Trial { boots_used: 1, boots_allowed: 1 }), "better")
+    plant_confirmed("slot-b", 2, "good")
+    startup = boot_during(() => {
+      plant_confirmed("slot-a", 3, "better")
+      plant("slot-b", 4, :trial(Trial { boots_used: 0, boots_allowed: 1 }), "risky")
+    })
+
+    expect startup.exit_code == 0 and startup.stdout is "good" | "better"
   })
 }
