@@ -100,3 +100,32 @@ test "a boot without the lock starts while a trial is confirmed and another stag
     expect startup.exit_code == 0 and startup.stdout is "good" | "better"
   })
 }
+
+// Makes one write of a history in which each generation is staged and then confirmed.
+fn replay_write(index: Int) {
+  generation = index / 2 + 1
+  state: slot.State = if index % 2 == 0 {
+    :trial(Trial { boots_used: 0, boots_allowed: 1 })
+  } else {
+    :confirmed
+  }
+
+  plant(
+    if generation % 2 == 1 { "slot-a" } else { "slot-b" },
+    u32(generation),
+    state,
+    "{generation}",
+  )
+}
+
+test "a boot without the lock starts what was last confirmed at some moment of it" with scenarios {
+  writes_before = each(2..=5)
+  writes_after = writes_before + each(1..=4)
+  scenarios.run(main.main, autostart: false, () => {
+    for index in 0..writes_before { replay_write(index) }
+    startup = boot_during(() => for index in writes_before..writes_after { replay_write(index) })
+    expect startup.exit_code == 0
+    expect startup.stdout.to_int() is some(generation)
+      and writes_before / 2 <= generation <= writes_after / 2
+  })
+}
