@@ -106,9 +106,9 @@ pub fn boot(folder: Path) -> Startup {
   Startup { found, chosen: if write.profile.state is :trial(_) { write } else { fallback } }
 }
 
-// Counting a trial's boot needs the lock. Reading doesn't, since each slot is replaced whole.
+// Counting a trial's boot needs the lock, so this only starts a confirmed profile.
 fn boot_unlocked(folder: Path, take lock_failure: io.Error) -> Startup {
-  found = load(folder)
+  found = load_unlocked(folder)
   chosen = found.last_confirmed() else fail lock_failure
   Startup { found, chosen, lock_failure, sync_failure: try_to_sync(folder) }
 }
@@ -158,6 +158,15 @@ fn load(folder: Path) -> Slots {
   claim never uses files except [io.read]
 
   Slots { a: load_slot(folder, :a), b: load_slot(folder, :b) }
+}
+
+// Whoever has the lock may confirm slot a and stage over slot b between the two reads, and then
+// neither would look confirmed. If slot a is still the same, the store did hold both at once.
+fn load_unlocked(folder: Path) -> Slots {
+  loop {
+    found = load(folder)
+    if load_slot(folder, :a) == found.a { return found }
+  }
 }
 
 fn load_slot(folder: Path, side: Side) -> Slot {
