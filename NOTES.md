@@ -16,8 +16,6 @@
 - **May a generation's number be used twice?** Yes, once its slot is damaged. A `confirm` that was
   meant for the lost profile then confirms the one staged in its place, if that has booted. To rule
   this out, the counter would have to be kept outside the slots.
-- **Who may read the settings?** Whoever the umask allows, even if the staged file was private. If
-  profiles hold passwords, make the folder private before the first `stage`.
 - **What counts as a save?** Staging does. Counting a boot and confirming keep the profile's
   generation, so that one number names it from the first boot to the confirmation.
 
@@ -33,6 +31,7 @@
 6. No profile over 1,048,576 bytes is ever staged, and refusing one changes nothing.
 7. Whoever holds the lock, a tablet with a confirmed profile starts, and no trial is handed over
    uncounted.
+8. A slot that the store creates is private until its owner shares it.
 
 ## Other rules that a user would notice
 - A boot that can't write, as on a full disk, skips the trial and starts the last confirmed profile.

@@ -41,6 +41,21 @@ The slots are the files DIR/slot-a and DIR/slot-b. Each has a 32-bit generation,
 settings, all under one CRC-32C, which detects accidents but not tampering. src/slot.stet has the
 layout, src/slots.stet the rules, and src/store.stet the file operations.
 
+## Sharing a store between users
+A slot that the store creates has mode 0600, and a folder 0700, even under umask 000. One that
+already exists keeps its mode. To share a store with the group `technicians`, its owner runs:
+
+    chgrp technicians tablet tablet/slot-?
+    chmod 770 tablet
+    chmod 660 tablet/slot-?
+
+**Run those again whenever `stage` has made a new slot,** since that is private even in a shared
+folder. The first `stage` after the first confirmation makes slot-b. Until it's shared, other users
+can't stage or confirm, and their boots warn and pass it over.
+
+Everyone who uses the store should be in that group, including its owner. A user who may only read it
+(0750 and 0640) can't count a trial's boots, and so boots the last confirmed profile.
+
 ## What's proved
 These hold for whatever the two files contain, and whichever file operations fail.
 - **Reading.** A command reads the slots in DIR. Each is read from the file that it's saved to, and
@@ -87,6 +102,8 @@ These hold for whatever the two files contain, and whichever file operations fai
 - That a boot needs no more memory than staging did. slow/memory.py measures that, and is run by
   hand.
 - That a profile of exactly 1,048,576 bytes is accepted, and that endless input is refused.
+- That new slots and folders are private, as is whatever a killed run leaves behind, and that
+  existing ones keep their modes.
 - That `stage` refuses slots that are links to one file.
 - That commands which run at the same time take turns, and that a boot stops waiting in time.
 - That a boot without the lock finds the last confirmed profile while others change the slots. It

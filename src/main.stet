@@ -163,6 +163,9 @@ fn main() -> u8 {
   // A boot that has chosen a profile goes on to print it.
   claim after store.boot(_) returned startup { startup.chosen is none or io.write_stdout called }
 
+  // Settings may hold passwords. Files and folders that already exist keep their modes.
+  system.private_file_modes()
+
   options = cli.read<Options>("profiles") catch e { return cli.report(e) }
   output = run(options) catch e {
     return match e {

@@ -1,6 +1,7 @@
 #!/bin/sh
 # Tests the output and exit codes of the built program, $PROGRAM. It runs in an empty folder.
 set -eu
+umask 000
 
 # Runs a command, saves what it prints in the files out and err, and checks its exit code.
 expect_exit() {
@@ -39,7 +40,21 @@ expect_boot risky.conf
 expect_boot risky.conf
 expect_boot good.conf
 
-# A half-written one is passed over.
+# The store is private, even under this umask, until its owner shares it.
+modes() { stat -c %a dev dev/slot-a dev/slot-b | paste -sd ' '; }
+[ "$(modes)" = '700 600 600' ]
+chmod 770 dev
+chmod 660 dev/slot-a dev/slot-b
+expect_exit 0 "$PROGRAM" dev stage risky.conf --boots 1
+[ "$(modes)" = '770 660 660' ]
+
+# A boot starts the confirmed profile under a lock that's held until it ends, and spares the trial.
+expect_exit 0 flock -s dev timeout 20 "$PROGRAM" dev boot
+cmp good.conf out
+expect_text err "the store couldn't be locked"
+expect_boot risky.conf
+
+# A half-written trial is passed over.
 expect_exit 0 "$PROGRAM" dev stage - < risky.conf
 head -c 500000 dev/slot-b > torn
 cp torn dev/slot-b
