@@ -1,23 +1,7 @@
 # Notes
 
 ## Open questions about the spec
-- **May a profile that has never booted be confirmed?** No, since a trial is there to show that the
-  device starts. The store only knows that a boot was counted, and not that its settings arrived.
-  So a trial can be confirmed without having run, if its boot was killed after the count, or fell
-  back because the count's last sync failed.
-- **May a trial be confirmed once its boots are used up?** Yes while its last boot is still the one
-  that's running, and no once a boot has recorded that it fell back.
-- **And after a fallback that couldn't be recorded?** Yes, until a later boot records it. A boot
-  that can't lock the store, or can't write or read the trial's slot, leaves the files just as they
-  were during the trial's last boot. To refuse this, the store would have to refuse every
-  confirmation during a last boot. So give `confirm` the generation that the latest boot reported.
-- **What does a new device fall back to?** Nothing. Its first profile is on trial like any other,
-  and if that isn't confirmed in time, a boot fails until another is staged.
-- **May a generation's number be used twice?** Yes, once its slot is damaged. A `confirm` that was
-  meant for the lost profile then confirms the one staged in its place, if that has booted. To rule
-  this out, the counter would have to be kept outside the slots.
-- **What counts as a save?** Staging does. Counting a boot and confirming keep the profile's
-  generation, so that one number names it from the first boot to the confirmation.
+None.
 
 ## Rules that must always hold
 1. If the newer slot is half written or has used up its trial boots, the device starts with the
@@ -34,6 +18,12 @@
 8. A slot that the store creates is private until its owner shares it.
 
 ## Other rules that a user would notice
+- A trial can be confirmed once a boot has been counted, even if that boot was then killed or fell
+  back. It stays confirmable until a boot records that it has expired, which one that can't lock
+  the store, or can't read or write the trial's slot, doesn't do.
+- A new device has nothing to fall back to. If its first profile isn't confirmed in time, a boot
+  fails until another is staged.
+- Only staging raises the generation.
 - A boot that can't write, as on a full disk, skips the trial and starts the last confirmed profile.
   It warns, and exits with 0. So does a boot whose lock fails, where other commands exit with 2.
 - A confirmation that was interrupted is made durable by the first `boot` or `status` that shows it.

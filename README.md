@@ -22,15 +22,18 @@ starts with the last confirmed profile.
 |-|-|
 | `DIR stage FILE [--boots N]` | Puts FILE, or standard input for `-`, on trial for N boots (3 by default). It replaces any earlier trial. |
 | `DIR boot` | Prints the settings to use, byte for byte. Standard error says which generation that is, and what went wrong, if anything. |
-| `DIR confirm GENERATION` | Makes that trial permanent. Give it the generation that `boot` reported. It's safe to repeat. |
+| `DIR confirm GENERATION` | Makes that trial permanent. Give it the generation that the latest boot reported. It's safe to repeat. |
 | `DIR status` | Shows what each slot holds, and changes nothing. |
 
 The exit code is 1 for a refusal, such as having nothing to boot, 2 for a wrong command line or a
 file error, and 3 if the work was done but its output was lost.
 
+A damaged slot's generation may be used again, so an old number can come to name a different
+profile. **Confirm the generation that the latest boot reported.**
+
 A profile can be any bytes, and **at most 1,048,576** of them. Given more, `stage` exits with 1 and
 changes nothing. A larger profile that's already in a slot can still be booted and confirmed. A boot
-needs up to four times the larger profile's size in memory.
+needs up to four times the larger profile's size in memory, and one that runs out isn't counted.
 
 Commands take turns by locking DIR. A boot waits **at most 5 seconds** for that lock. After that it
 warns, prints the last confirmed profile and exits with 0. It writes nothing, and uses none of a
@@ -53,8 +56,8 @@ already exists keeps its mode. To share a store with the group `technicians`, it
 folder. The first `stage` after the first confirmation makes slot-b. Until it's shared, other users
 can't stage or confirm, and their boots warn and pass it over.
 
-Everyone who uses the store should be in that group, including its owner. A user who may only read it
-(0750 and 0640) can't count a trial's boots, and so boots the last confirmed profile.
+Everyone who uses the store should be in that group, including its owner. A user who may only read
+it (0750 and 0640) can't count a trial's boots, and so boots the last confirmed profile.
 
 ## What's proved
 These hold for whatever the two files contain, and whichever file operations fail.

@@ -156,6 +156,30 @@ test "a first trial has nothing to fall back to" with scenarios {
   })
 }
 
+test "a new device with a torn slot gets going, though its first trial expires" with scenarios {
+  on_device(() => {
+    write_file("first.conf", "brightness=60\n")
+    write_file("dev/slot-a", "SLOT, half written")
+    expect profiles("stage first.conf --boots 1")
+      == CommandResult { stdout: "staged in slot a: generation 1, on trial, 0 of 1 boots used\n" }
+    expect profiles("confirm 1") == refused("generation 1 hasn't been booted yet")
+    expect profiles("boot")
+      == booted("brightness=60\n", ["booting generation 1, on trial, 1 of 1 boots used"])
+    expect profiles("boot") == CommandResult {
+      exit_code: 1,
+      stderr: "profiles: generation 1 has used up its trial boots\n"
+        + "profiles: there's no confirmed profile to boot\n",
+    }
+
+    expect profiles("confirm 1") == refused("generation 1 has expired, so stage it again")
+    expect run_command("dev stage - --boots 1", input: "brightness=70\n")
+      == CommandResult { stdout: "staged in slot a: generation 2, on trial, 0 of 1 boots used\n" }
+    expect profiles("boot")
+      == booted("brightness=70\n", ["booting generation 2, on trial, 1 of 1 boots used"])
+    confirm(2)
+  })
+}
+
 test "boots that an older trial has left don't start either trial" with scenarios {
   (older, newer) = each(("slot-a", "slot-b"), ("slot-b", "slot-a"))
   on_device(() => {
