@@ -110,7 +110,7 @@ These hold for whatever the two files contain, and whichever file operations fai
 - That `stage` refuses slots that are links to one file.
 - That commands which run at the same time take turns, and that a boot stops waiting in time.
 - That a boot without the lock finds the last confirmed profile while others change the slots. It
-  reads them again if slot a changed meanwhile.
+  reads them again if slot b changed meanwhile.
 - Whole sequences of commands across the wrap, with torn slots, power cuts and a full disk, against
   a plain model.
 - That a valid command succeeds on a working disk, and that `stage` reads the FILE that it's given.

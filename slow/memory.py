@@ -4,6 +4,7 @@
 A boot that runs out before it's counted never uses up the trial, so the device would never start
 again. This measures the real program, so run it by hand: stet build && slow/memory.py tmp/main
 """
+import fcntl
 import itertools
 import os
 import subprocess
@@ -30,15 +31,24 @@ def stage(folder, size):
     return peak_memory(f"{folder}/dev", "stage", f"{folder}/profile", "--boots", "1")
 
 
+def boot_locked_out(folder):
+    lock = os.open(f"{folder}/dev", os.O_RDONLY)
+    fcntl.flock(lock, fcntl.LOCK_SH)
+    peak = peak_memory(f"{folder}/dev", "boot")
+    os.close(lock)
+    return peak
+
+
 def measure(confirmed_size, trial_size):
     with tempfile.TemporaryDirectory() as folder:
         stage(folder, confirmed_size)
         peak_memory(f"{folder}/dev", "boot")
         peak_memory(f"{folder}/dev", "confirm", "1")
         staging = stage(folder, trial_size)
+        locked_out = boot_locked_out(folder)
 
         # The first boot starts the trial, the second ends it, and the third finds it expired.
-        return staging, max(peak_memory(f"{folder}/dev", "boot") for _ in range(3))
+        return staging, max(locked_out, *(peak_memory(f"{folder}/dev", "boot") for _ in range(3)))
 
 
 has_failed = False

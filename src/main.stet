@@ -135,8 +135,8 @@ fn run(options: Options) -> List<u8> {
 
 // This stops just past the limit, so input that never ends is refused too.
 fn read_settings(file: cli.FileOrDash) -> List<u8> {
-  io.reader_or_stdin(file.path())
-      .read_all(slots.max_staged_bytes) catch io.Error { reason: :too_large, .. } {
+  input = io.reader_or_stdin(file.path())
+  input.read_all(slots.max_staged_bytes) catch io.Error { reason: :too_large, .. } {
     fail slots.Refusal.too_large
   }
 }

@@ -31,6 +31,12 @@ pub Profile is Bytes { is_saved = true }
 // A damaged slot is known to hold nothing of use. An unreadable one may be fine.
 pub type Slot = empty | damaged | unreadable(reason: Text) | holds(Profile)
 
+// This tells one write of a slot from the next, without keeping its settings in memory.
+pub fn Slot.revision(self) -> (Generation, State)? {
+  :holds(profile) = self else return none
+  (profile.generation, profile.state)
+}
+
 pub fn encode(profile: Profile) -> List<u8> {
   body = bytes.encode(profile)
   concat([magic, crc.crc32c(0, body).be_bytes(), body])

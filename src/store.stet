@@ -161,11 +161,12 @@ fn load(folder: Path) -> Slots {
 }
 
 // Whoever has the lock may confirm slot a and stage over slot b between the two reads, and then
-// neither would look confirmed. If slot a is still the same, the store did hold both at once.
+// neither would look confirmed. If slot b wasn't written meanwhile, the store held both at once.
 fn load_unlocked(folder: Path) -> Slots {
   loop {
+    before = load_slot(folder, :b).revision()
     found = load(folder)
-    if load_slot(folder, :a) == found.a { return found }
+    if found.b.revision() == before { return found }
   }
 }
 
