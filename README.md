@@ -24,6 +24,7 @@ starts with the last confirmed profile.
 | `DIR boot` | Prints the settings to use, byte for byte. Standard error says which generation that is, and what went wrong, if anything. |
 | `DIR confirm GENERATION` | Makes that trial permanent. Give it the generation that the latest boot reported. It's safe to repeat. |
 | `DIR status` | Shows what each slot holds, and changes nothing. |
+| `DIR show GENERATION` | Prints that profile's settings, byte for byte, whatever its state. It isn't a boot, and changes nothing. |
 
 The exit code is 1 for a refusal, such as having nothing to boot, 2 for a wrong command line or a
 file error, and 3 if the work was done but its output was lost.

@@ -68,10 +68,17 @@ test "the other commands wait as long as it takes" with scenarios {
   with_trial(() => {
     expect boot() == "risky"
     lock = hold_lock(shared: false)
-    process = start_command(each("dev stage new.conf", "dev confirm 2", "dev status"))
+    process = start_command(each("dev stage new.conf", "dev confirm 2", "dev status", "dev show 2"))
     expect process.wait_for_exit(2m) is none
     _ = take lock
     expect process.wait_for_exit(1s) == 0
+  })
+}
+
+test "show and status share the lock with other readers" with scenarios {
+  with_trial(() => {
+    _lock = hold_lock(shared: true)
+    expect start_command(each("dev status", "dev show 2")).wait_for_exit(1s) == 0
   })
 }
 

@@ -92,6 +92,9 @@ spec fn is_done(command: Command, output: [u8]) -> Bool {
     :boot => last store.boot returned startup and startup.chosen?.profile.settings.value == output
     :confirm(generation) => store.confirm(_, generation) returned _
     :status => store.inspect returned _ and store.save never called
+    :show(generation) => any store.show(_, shown) returned settings {
+      shown == generation and settings.value == output and store.save never called
+    }
   }
 }
 
@@ -104,6 +107,7 @@ type Command =
   | boot                                // start the device: print the settings that it should use
   | confirm(generation: Generation)     // make the trial that was booted permanent
   | status                              // show what each slot holds
+  | show(generation: Generation)        // print a profile's settings, without booting it
 
 data Stage {
   boots: BootLimit = 3,  // how many boots the trial may have
@@ -130,6 +134,7 @@ fn run(options: Options) -> List<u8> {
       if inspection.sync_failure is some(e) { log(messages.not_synced(e)) }
       messages.status(inspection.found).into_bytes()
     }
+    :show(generation) => store.show(folder, generation).value
   }
 }
 

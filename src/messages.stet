@@ -50,6 +50,7 @@ pub fn refusal(reason: Refusal) -> Text {
     :not_on_trial(generation) => "generation {generation} isn't on trial"
     :never_booted(generation) => "generation {generation} hasn't been booted yet"
     :expired(generation) => "generation {generation} has expired, so stage it again"
+    :not_found(generation) => "generation {generation} isn't in either slot"
   }
 }
 

@@ -24,6 +24,7 @@ pub type Refusal =
   | not_on_trial(Generation)
   | never_booted(Generation)
   | expired(Generation)
+  | not_found(Generation)
 
 pub fn Slots.at(self, side: Side) -> read Slot {
   match side {
@@ -71,6 +72,13 @@ pub fn Slots.last_confirmed(self) -> Entry? {
   }
 
   newer_of(@confirmed_entry(:a), @confirmed_entry(:b))
+}
+
+// Returns the profile that has this generation, whatever its state.
+pub fn Slots.find(self, generation: Generation) -> Entry? {
+  if @entry(:a) is some(in_a) and in_a.profile.generation == generation { return in_a }
+  if @entry(:b) is some(in_b) and in_b.profile.generation == generation { return in_b }
+  none
 }
 
 // A slot that can't be read may hold the last confirmed profile.

@@ -145,6 +145,13 @@ pub fn inspect(folder: Path) -> Inspection {
   Inspection { found: load(folder), sync_failure: try_to_sync(folder) }
 }
 
+// This says nothing of the profile's state, so unlike `inspect`, it has nothing to make durable.
+pub fn show(folder: Path, generation: Generation) -> Frozen<List<u8>> {
+  _lock = io.lock(lock_path(folder), shared: true)
+  entry = load(folder).find(generation) else fail slots.Refusal.not_found(generation)
+  entry.profile.settings
+}
+
 // A confirmation that was killed may be visible but not yet durable, so a boot or a status syncs
 // before it calls a profile confirmed. Both have to work on a failing disk, so this returns the
 // failure for them to warn of.
