@@ -50,6 +50,7 @@ pub fn refusal(reason: Refusal) -> Text {
     :not_on_trial(generation) => "generation {generation} isn't on trial"
     :never_booted(generation) => "generation {generation} hasn't been booted yet"
     :expired(generation) => "generation {generation} has expired, so stage it again"
+    :rejected(generation) => "generation {generation} was rejected, so stage it again"
     :not_found(generation) => "generation {generation} isn't in either slot"
   }
 }
@@ -70,6 +71,8 @@ fn describe_profile(profile: Profile) -> Text {
     :trial(trial) => "on trial, {trial.boots_used} of {trial.boots_allowed} boots used"
     :confirmed => "confirmed"
     :expired => "expired without being confirmed"
+    :rejected(none) => "rejected"
+    :rejected(some(reason)) => "rejected: {reason}"
   }
 
   "generation {profile.generation}, {state}"

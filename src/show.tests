@@ -8,7 +8,8 @@ fn on_device(scene: fn()) { scenarios.run(main.main, autostart: false, scene) }
 
 test "show prints either slot's settings, whatever their state, and changes nothing"
     with scenarios {
-  state = each(State.trial(Trial { boots_used: 0, boots_allowed: 1 }), :confirmed, :expired)
+  trial = State.trial(Trial { boots_used: 0, boots_allowed: 1 })
+  state = each(trial, :confirmed, :expired, :rejected("too dark"))
   settings = each("", "no line ending", "two\r\nlines\n")
   on_device(() => {
     plant_confirmed("slot-a", 4_294_967_295, "older")

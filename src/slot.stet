@@ -18,10 +18,13 @@ pub type BootLimit = Int where it >= 1, "has to be at least 1"
 // A trial whose boots are all used is still running its last one, and can be confirmed.
 pub data Trial { boots_used: Int, boots_allowed: BootLimit } where 0 <= boots_used <= boots_allowed
 
+pub type Reason = Text where 1 <= it.size <= 200 and not it.has_controls()
+
 pub type State =
   | trial(Trial)
   | confirmed
-  | expired  // Its boots ran out, and the device has been started without it.
+  | expired                    // Its boots ran out, and the device has been started without it.
+  | rejected(reason: Reason?)  // It was called off, or withdrawn after it had been confirmed.
 
 // The settings are shared and never copied, since a boot mustn't need more memory than staging did.
 pub data Profile { generation: Generation, state: State, settings: Frozen<List<u8>> }

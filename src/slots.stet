@@ -24,6 +24,7 @@ pub type Refusal =
   | not_on_trial(Generation)
   | never_booted(Generation)
   | expired(Generation)
+  | rejected(Generation)
   | not_found(Generation)
 
 pub fn Slots.at(self, side: Side) -> read Slot {
@@ -171,12 +172,13 @@ pub fn Slots.confirm(self, generation: Generation) -> Entry? {
 
   @check_readable()
   if @last_confirmed()?.profile.generation == generation { return none }
+  if @find(generation)?.profile.state is some(:rejected(_)) { fail Refusal.rejected(generation) }
   var entry = @newest() else fail Refusal.not_on_trial(generation)
   if entry.profile.generation != generation { fail Refusal.not_on_trial(generation) }
   match entry.profile.state {
     :trial(trial) => if trial.boots_used == 0 { fail Refusal.never_booted(generation) }
     :expired => fail Refusal.expired(generation)
-    :confirmed => panic("the newest confirmed profile is the last confirmed one")
+    :confirmed | :rejected(_) => panic("those were dealt with above")
   }
 
   entry.profile.state = :confirmed

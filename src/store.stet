@@ -127,7 +127,12 @@ pub fn confirm(folder: Path, generation: Generation) {
   claim if fails { has_disk_failed() or Slots.confirm failed }
 
   _lock = io.lock(lock_path(folder))
-  if load(folder).confirm(generation) is some(write) {
+  change = load(folder).confirm(generation) catch slots.Refusal.rejected(_) {
+    io.sync(folder)  // Nobody is told of a rejection that a power cut could still undo.
+    fail slots.Refusal.rejected(generation)
+  }
+
+  if change is some(write) {
     save(folder, write)
   } else {
     io.sync(folder)  // The run that confirmed it may have been killed before its own sync.
@@ -152,9 +157,9 @@ pub fn show(folder: Path, generation: Generation) -> Frozen<List<u8>> {
   entry.profile.settings
 }
 
-// A confirmation that was killed may be visible but not yet durable, so a boot or a status syncs
-// before it calls a profile confirmed. Both have to work on a failing disk, so this returns the
-// failure for them to warn of.
+// A confirmation or a rejection that was killed may be visible but not yet durable, so a boot or a
+// status syncs before it reports. Both have to work on a failing disk, so this returns the failure
+// for them to warn of.
 fn try_to_sync(folder: Path) -> io.Error? {
   io.sync(folder) catch e { return e }
   none
