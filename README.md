@@ -23,6 +23,7 @@ starts with the last confirmed profile.
 | `DIR stage FILE [--boots N]` | Puts FILE, or standard input for `-`, on trial for N boots (3 by default). It replaces any earlier trial. |
 | `DIR boot` | Prints the settings to use, byte for byte. Standard error says which generation that is, and what went wrong, if anything. |
 | `DIR confirm GENERATION` | Makes that trial permanent. Give it the generation that the latest boot reported. It's safe to repeat. |
+| `DIR reject GENERATION [--reason TEXT]` | Calls off that trial, whether it's unbooted, running or expired. |
 | `DIR status` | Shows what each slot holds, and changes nothing. |
 | `DIR show GENERATION` | Prints that profile's settings, byte for byte, whatever its state. It isn't a boot, and changes nothing. |
 

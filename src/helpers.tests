@@ -39,3 +39,9 @@ pub fn booted(settings: Str, report: [Str]) -> CommandResult {
 pub fn refused(message: Str) -> CommandResult {
   CommandResult { exit_code: 1, stderr: "profiles: {message}\n" }
 }
+
+pub fn backed_out(generation: u32, fallback: u32) -> CommandResult {
+  CommandResult {
+    stdout: "generation {generation} is rejected, and the next boot starts generation {fallback}\n",
+  }
+}

@@ -68,7 +68,8 @@ test "the other commands wait as long as it takes" with scenarios {
   with_trial(() => {
     expect boot() == "risky"
     lock = hold_lock(shared: false)
-    process = start_command(each("dev stage new.conf", "dev confirm 2", "dev status", "dev show 2"))
+    process =
+      start_command("dev {each("stage new.conf", "confirm 2", "reject 2", "status", "show 2")}")
     expect process.wait_for_exit(2m) is none
     _ = take lock
     expect process.wait_for_exit(1s) == 0

@@ -3,7 +3,7 @@ import io
 import system
 import ./generations { Generation }
 import ./messages
-import ./slot { BootLimit }
+import ./slot { BootLimit, Reason }
 import ./slots
 import ./store
 
@@ -91,6 +91,7 @@ spec fn is_done(command: Command, output: [u8]) -> Bool {
     }
     :boot => last store.boot returned startup and startup.chosen?.profile.settings.value == output
     :confirm(generation) => store.confirm(_, generation) returned _
+    :reject(generation, _) => store.back_out(_, generation, _) returned _
     :status => store.inspect returned _ and store.save never called
     :show(generation) => any store.show(_, shown) returned settings {
       shown == generation and settings.value == output and store.save never called
@@ -104,17 +105,31 @@ data Options { folder: cli.File, command: Command }
 
 type Command =
   | stage(file: cli.FileOrDash, Stage)  // put the settings in FILE on trial
-  | boot                                // start the device: print the settings that it should use
-  | confirm(generation: Generation)     // make the trial that was booted permanent
-  | status                              // show what each slot holds
-  | show(generation: Generation)        // print a profile's settings, without booting it
+  | boot  // start the device: print the settings that it should use
+  | confirm(generation: Generation)  // make the trial that was booted permanent
+  | reject(generation: Generation, BackOut)  // call off a trial
+  | status  // show what each slot holds
+  | show(generation: Generation)  // print a profile's settings, without booting it
 
 data Stage {
   boots: BootLimit = 3,  // how many boots the trial may have
 }
 
+data BackOut {
+  reason: cli.AnyText?,  // why, for status to show
+}
+  where reason is none or parse_reason(reason) is not none,
+    "--reason has to be 1 to 200 bytes of UTF-8, with no control characters"
+
 Options is cli.Cli { folder as "DIR", command as "COMMAND" }
 Stage is cli.Cli { boots as "--boots N" }
+BackOut is cli.Cli { reason as "--reason TEXT" }
+
+// An argument's bytes that aren't UTF-8 arrive escaped, so this goes back to what was typed.
+fn parse_reason(argument: cli.AnyText?) -> Reason? {
+  typed = system.raw_name_bytes(try argument?.text())
+  Reason.of(try typed.into_text())
+}
 
 // Carries out the command, and returns what to print.
 fn run(options: Options) -> List<u8> {
@@ -129,6 +144,7 @@ fn run(options: Options) -> List<u8> {
       store.confirm(folder, generation)
       "generation {generation} is confirmed\n".bytes
     }
+    :reject(generation, back_out) => run_back_out(folder, generation, back_out)
     :status => {
       inspection = store.inspect(folder)
       if inspection.sync_failure is some(e) { log(messages.not_synced(e)) }
@@ -152,6 +168,11 @@ fn run_boot(folder: Path) -> List<u8> {
   for line in messages.boot_report(startup) { log(line) }
   chosen = startup.chosen else fail slots.Refusal.nothing_to_boot
   chosen.profile.settings.value
+}
+
+fn run_back_out(folder: Path, generation: Generation, options: BackOut) -> List<u8> {
+  fallback = store.back_out(folder, generation, parse_reason(options.reason))
+  messages.rejected(generation, fallback).into_bytes()
 }
 
 fn log(message: Str) { Log.line("profiles: {system.unquoted_line(message)}") }

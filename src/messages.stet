@@ -1,11 +1,16 @@
 // The wording of what the command prints.
 import io
+import ./generations { Generation }
 import ./slot { Profile }
 import ./slots { Entry, Refusal, Side, Slots }
 import ./store { Startup }
 
 pub fn staged(entry: Entry) -> Text {
   "staged in slot {entry.side.name}: {describe_profile(entry.profile)}\n"
+}
+
+pub fn rejected(generation: Generation, fallback: Generation) -> Text {
+  "generation {generation} is rejected, and the next boot starts generation {fallback}\n"
 }
 
 // Returns a line for each thing that went wrong, and one for the profile that was chosen.
@@ -51,6 +56,9 @@ pub fn refusal(reason: Refusal) -> Text {
     :never_booted(generation) => "generation {generation} hasn't been booted yet"
     :expired(generation) => "generation {generation} has expired, so stage it again"
     :rejected(generation) => "generation {generation} was rejected, so stage it again"
+    :confirmed(generation) =>
+      "generation {generation} is the last confirmed profile, so use rollback to withdraw it"
+    :no_fallback => "nothing was changed, because there's no confirmed profile to fall back to"
     :not_found(generation) => "generation {generation} isn't in either slot"
   }
 }

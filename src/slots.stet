@@ -1,6 +1,6 @@
 // The store's rules. They look at the two slots and say what to write, and touch no files.
 import ./generations { Generation }
-import ./slot { BootLimit, Profile, Slot, Trial }
+import ./slot { BootLimit, Profile, Reason, Slot, Trial }
 
 // Only staging is limited, so that a larger profile that's already on a device still boots.
 pub const max_staged_bytes = 1_048_576
@@ -16,6 +16,9 @@ pub data Slots { a: Slot, b: Slot }
 // A profile, and the slot that it's in or is to be written to.
 pub data Entry { side: Side, profile: Profile }
 
+// The write that rejects a profile, or none if it already is, and what the next boot starts.
+pub data Rejection { write: Entry?, fallback: Generation }
+
 pub type Refusal =
   | unreadable(Side, reason: Text)
   | same_file
@@ -25,6 +28,8 @@ pub type Refusal =
   | never_booted(Generation)
   | expired(Generation)
   | rejected(Generation)
+  | confirmed(Generation)
+  | no_fallback
   | not_found(Generation)
 
 pub fn Slots.at(self, side: Side) -> read Slot {
@@ -183,6 +188,26 @@ pub fn Slots.confirm(self, generation: Generation) -> Entry? {
 
   entry.profile.state = :confirmed
   entry
+}
+
+// Rejects the profile that has this generation, so that the one in the other slot is booted.
+pub fn Slots.back_out(self, generation: Generation, take reason: Reason?) -> Rejection {
+  @check_readable()
+  var entry = @entry_to_back_out(generation)
+  kept = @confirmed_entry(entry.side.other()) else fail Refusal.no_fallback
+  fallback = kept.profile.generation
+  if not generations.is_newer(generation, fallback) { fail Refusal.no_fallback }
+  if entry.profile.state is :rejected(_) { return Rejection { write: none, fallback } }
+
+  entry.profile.state = :rejected(reason)
+  Rejection { write: entry, fallback }
+}
+
+fn Slots.entry_to_back_out(self, generation: Generation) -> Entry {
+  if @find(generation) is some(named) and named.profile.state is :rejected(_) { return named }
+  if @last_confirmed()?.profile.generation == generation { fail Refusal.confirmed(generation) }
+  if @newest() is some(newest) and newest.profile.generation == generation { return newest }
+  fail Refusal.not_on_trial(generation)
 }
 
 // The terms that the claims use.

@@ -3,7 +3,7 @@
 import io
 import system
 import ./generations { Generation }
-import ./slot { BootLimit, Slot }
+import ./slot { BootLimit, Reason, Slot }
 import ./slots { Entry, Side, Slots }
 
 const boot_lock_wait = 5s
@@ -137,6 +137,23 @@ pub fn confirm(folder: Path, generation: Generation) {
   } else {
     io.sync(folder)  // The run that confirmed it may have been killed before its own sync.
   }
+}
+
+// Returns the generation that the next boot starts. It's safe to repeat after a kill or a failure.
+pub fn back_out(folder: Path, generation: Generation, take reason: Reason?) -> Generation {
+  _lock = io.lock(lock_path(folder))
+  rejection = load(folder).back_out(generation, reason) catch slots.Refusal.confirmed(_) {
+    io.sync(folder)  // Nobody is told of a confirmation that a power cut could still undo.
+    fail slots.Refusal.confirmed(generation)
+  }
+
+  if rejection.write is some(write) {
+    save(folder, write)
+  } else {
+    io.sync(folder)  // The run that rejected it may have been killed before its own sync.
+  }
+
+  rejection.fallback
 }
 
 pub data Inspection { found: Slots, sync_failure: io.Error? }

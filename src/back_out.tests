@@ -1,0 +1,170 @@
+// Backing out of a profile.
+import system
+import server/scenarios { CommandResult, main_host, run_command, set_disk_fault, write_file }
+import ./helpers {
+  backed_out, boot, booted, confirm, plant, plant_confirmed, profiles, refused, slot_files, stage,
+  status,
+}
+import ./main
+import ./slot { State, Trial }
+
+const no_fallback = "nothing was changed, because there's no confirmed profile to fall back to"
+const on_trial = State.trial(Trial { boots_used: 1, boots_allowed: 2 })
+
+fn on_device(scene: fn()) { scenarios.run(main.main, autostart: false, scene) }
+
+fn with_trial(scene: fn()) {
+  on_device(() => {
+    plant_confirmed("slot-a", 1, "good")
+    stage("dark", boots: 2)
+    scene()
+  })
+}
+
+fn expect_refusal(command: Str, message: Str) {
+  before = slot_files()
+  expect profiles(command) == refused(message)
+  expect slot_files() == before
+}
+
+test "a dark screen is called off before its five boots, and the good profile stays"
+    with scenarios {
+  on_device(() => {
+    write_file("good.conf", "brightness=60\n")
+    expect profiles("stage good.conf")
+      == CommandResult { stdout: "staged in slot a: generation 1, on trial, 0 of 3 boots used\n" }
+    expect boot() == "brightness=60\n"
+    confirm(1)
+    expect run_command("dev stage - --boots 5", input: "brightness=0\n")
+      == CommandResult { stdout: "staged in slot b: generation 2, on trial, 0 of 5 boots used\n" }
+    expect profiles("reject 2 --reason 'screen stays dark'") == backed_out(2, fallback: 1)
+    expect profiles("boot") == booted("brightness=60\n", ["booting generation 1, confirmed"])
+    expect status()
+      == "slot a: generation 1, confirmed\nslot b: generation 2, rejected: screen stays dark\n"
+  })
+}
+
+test "a trial is rejected whether it's unbooted, running, used up or expired" with scenarios {
+  with_trial(() => {
+    for _ in 0..each(0..=3) { _ = boot() }
+    (kept, _) = slot_files()
+    expect profiles("reject 2") == backed_out(2, fallback: 1)
+    expect slot_files().0 == kept
+    expect status() == "slot a: generation 1, confirmed\nslot b: generation 2, rejected\n"
+    expect profiles("show 2").stdout == "dark"
+    expect boot() == "good"
+  })
+}
+
+test "reject refuses any generation but the newest trial's" with scenarios {
+  with_trial(() => {
+    expect_refusal(
+      "reject 1",
+      "generation 1 is the last confirmed profile, so use rollback to withdraw it",
+    )
+
+    expect_refusal("reject 3", "generation 3 isn't on trial")
+    expect boot() == "dark"
+    confirm(2)
+    expect_refusal("reject 1", "generation 1 isn't on trial")
+
+    // A trial that a newer profile has overtaken is over, and there's no fallback either.
+    plant("slot-a", 1, each(on_trial, :expired), "abandoned")
+    expect_refusal("reject 1", "generation 1 isn't on trial")
+  })
+}
+
+test "backing out needs a whole, older, confirmed profile in the other slot" with scenarios {
+  (command, state) = each(("reject", on_trial), ("reject", State.rejected(none)))
+  (named, other) = each(("slot-a", "slot-b"), ("slot-b", "slot-a"))
+  on_device(() => {
+    plant(named, 0, state, "dark")
+    expect_refusal("{command} 0", no_fallback)
+    write_file("dev/{other}", "SLOT, half written")
+    expect_refusal("{command} 0", no_fallback)
+    for unconfirmed in [on_trial, :expired, :rejected(none)] {
+      plant(other, 4_294_967_295, unconfirmed, "unconfirmed")
+      expect_refusal("{command} 0", no_fallback)
+    }
+
+    // These tie with it, are newer, or are half a turn away.
+    for generation in [u32(0), 1, 2_147_483_648] {
+      plant_confirmed(other, generation, "not older")
+      before = slot_files()
+      expect profiles("{command} 0").exit_code == 1
+      expect slot_files() == before
+    }
+
+    fallback = each(u32(4_294_967_295), 2_147_483_649)
+    plant_confirmed(other, fallback, "good")
+    expect profiles("{command} 0") == backed_out(0, fallback)
+    expect boot() == "good"
+  })
+}
+
+test "a repeat prints the same line, and keeps the first reason or the lack of one" with scenarios {
+  (first, shown) = each(("", "rejected"), ("--reason first", "rejected: first"))
+  with_trial(() => {
+    expect profiles("reject 2 {first}") == backed_out(2, fallback: 1)
+    before = slot_files()
+    expect profiles("reject 2 {each("", "--reason second")}") == backed_out(2, fallback: 1)
+    expect slot_files() == before
+    expect status().ends_with("generation 2, {shown}\n")
+  })
+}
+
+test "a reason is kept as it was typed" with scenarios {
+  reason = each("x", " ", "-dark", "--help", "x".repeat(200), "é".repeat(100), "\u{a0}\u{2028}")
+  with_trial(() => {
+    expect profiles("reject 2 --reason '{reason}'") == backed_out(2, fallback: 1)
+    expect status().ends_with("generation 2, rejected: {reason}\n")
+  })
+}
+
+test "any other reason is a wrong command line" with scenarios {
+  not_utf8 = system.decode_file_name([0xff])
+  too_long = ["x".repeat(201), "é".repeat(100) + "x"]
+  controls: List<Text> = ["a\nb", "a\t", "\u{1b}[2J", "\u{7f}", "\u{80}", "\u{9f}"]
+  reason = each(controls + too_long + ["", not_utf8])
+  with_trial(() => {
+    before = slot_files()
+    result = profiles("reject 2 --reason '{reason}'")
+    expect result.exit_code == 2 and result.stdout == ""
+    expect result.stderr.contains("has to be 1 to 200 bytes of UTF-8, with no control characters")
+    expect slot_files() == before
+  })
+}
+
+test "a slot that can't be read stops backing out, whichever generation is named" with scenarios {
+  with_trial(() => {
+    side = each("a", "b")
+    before = slot_files()
+    main_host().edit_disk(disk => { disk.denied = ["dev/slot-{side}"] })
+    expect profiles("reject {each(1..=3)}") == refused(
+      "nothing was changed, because slot {side} can't be read: \"dev/slot-{side}\": access is denied"
+    )
+
+    main_host().edit_disk(disk => { disk.denied = [] })
+    expect slot_files() == before
+  })
+}
+
+test "a store that's missing, or can't be locked, written or synced, is a file error"
+    with scenarios {
+  on_device(() => {
+    expect profiles("reject 2")
+      == CommandResult { exit_code: 2, stderr: "profiles: \"dev/.\": no such file or folder\n" }
+    plant_confirmed("slot-a", 1, "good")
+    plant("slot-b", 2, on_trial, "dark")
+    before = slot_files()
+    match each(0..3) {
+      0 => main_host().edit_disk(disk => { disk.has_flock = false })
+      1 => main_host().edit_disk(disk => { disk.syncs_before_failure = 0 })
+      else => set_disk_fault(:full)
+    }
+
+    result = profiles("reject 2")
+    expect result.exit_code == 2 and result.stdout == ""
+    expect slot_files() == before
+  })
+}
