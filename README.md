@@ -24,6 +24,7 @@ starts with the last confirmed profile.
 | `DIR boot` | Prints the settings to use, byte for byte. Standard error says which generation that is, and what went wrong, if anything. |
 | `DIR confirm GENERATION` | Makes that trial permanent. Give it the generation that the latest boot reported. It's safe to repeat. |
 | `DIR reject GENERATION [--reason TEXT]` | Calls off that trial, whether it's unbooted, running or expired. |
+| `DIR rollback GENERATION [--reason TEXT]` | Withdraws the last confirmed profile. The one that it superseded is the last confirmed again, with no trial. |
 | `DIR status` | Shows what each slot holds, and changes nothing. |
 | `DIR show GENERATION` | Prints that profile's settings, byte for byte, whatever its state. It isn't a boot, and changes nothing. |
 
@@ -46,6 +47,22 @@ The slots are the files DIR/slot-a and DIR/slot-b. Each has a 32-bit generation,
 settings, all under one CRC-32C, which detects accidents but not tampering. src/slot.stet has the
 layout, src/slots.stet the rules, and src/store.stet the file operations.
 
+## Backing out of a bad profile
+`reject` is for a trial, and `rollback` for a profile that you've confirmed:
+
+    profiles tablet reject 2 --reason 'screen stays dark'
+    profiles tablet show 2                      # prints brightness=0
+
+Either marks the profile as *rejected*. It keeps its slot, generation and settings until the next
+`stage` replaces it. No boot starts it, even if the other slot is damaged, and it can't be
+confirmed. To use those settings after all, stage them again.
+
+Both refuse unless the other slot holds a whole, older, confirmed profile. **Staging replaces the
+superseded profile, and so ends the chance to roll back,** even if you then reject the new trial.
+
+`status` shows the reason, which is 1 to 200 bytes of UTF-8 with no control characters. It's safe to
+repeat either command, and a repeat keeps the first reason, or lack of one.
+
 ## Sharing a store between users
 A slot that the store creates has mode 0600, and a folder 0700, even under umask 000. One that
 already exists keeps its mode. To share a store with the group `technicians`, its owner runs:
@@ -56,7 +73,7 @@ already exists keeps its mode. To share a store with the group `technicians`, it
 
 **Run those again whenever `stage` has made a new slot,** since that is private even in a shared
 folder. The first `stage` after the first confirmation makes slot-b. Until it's shared, other users
-can't stage or confirm, and their boots warn and pass it over.
+can't stage, confirm or back out, and their boots warn and pass it over.
 
 Everyone who uses the store should be in that group, including its owner. A user who may only read
 it (0750 and 0640) can't count a trial's boots, and so boots the last confirmed profile.

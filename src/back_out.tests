@@ -7,6 +7,7 @@ import ./helpers {
 }
 import ./main
 import ./slot { State, Trial }
+import ./slots { WayOut }
 
 const no_fallback = "nothing was changed, because there's no confirmed profile to fall back to"
 const on_trial = State.trial(Trial { boots_used: 1, boots_allowed: 2 })
@@ -17,6 +18,15 @@ fn with_trial(scene: fn()) {
   on_device(() => {
     plant_confirmed("slot-a", 1, "good")
     stage("dark", boots: 2)
+    scene()
+  })
+}
+
+// Generation 2 is in the state that this command is for.
+fn ready_to(way: WayOut, scene: fn()) {
+  on_device(() => {
+    plant_confirmed("slot-a", 1, "good")
+    plant("slot-b", 2, if way is :reject { on_trial } else { :confirmed }, "dark")
     scene()
   })
 }
@@ -38,6 +48,7 @@ test "a dark screen is called off before its five boots, and the good profile st
     expect run_command("dev stage - --boots 5", input: "brightness=0\n")
       == CommandResult { stdout: "staged in slot b: generation 2, on trial, 0 of 5 boots used\n" }
     expect profiles("reject 2 --reason 'screen stays dark'") == backed_out(2, fallback: 1)
+    expect_refusal("rollback 1", no_fallback)
     expect profiles("boot") == booted("brightness=60\n", ["booting generation 1, confirmed"])
     expect status()
       == "slot a: generation 1, confirmed\nslot b: generation 2, rejected: screen stays dark\n"
@@ -74,8 +85,54 @@ test "reject refuses any generation but the newest trial's" with scenarios {
   })
 }
 
+test "a rollback returns to the superseded profile, with no trial" with scenarios {
+  on_device(() => {
+    plant_confirmed("slot-a", 1, "good")
+    plant_confirmed("slot-b", 2, "typo")
+    (kept, _) = slot_files()
+    expect profiles("rollback 2 --reason 'wrong password'") == backed_out(2, fallback: 1)
+    expect slot_files().0 == kept
+    expect status()
+      == "slot a: generation 1, confirmed\nslot b: generation 2, rejected: wrong password\n"
+    expect profiles("boot") == booted("good", ["booting generation 1, confirmed"])
+    expect profiles("show 2") == CommandResult { stdout: "typo" }
+    expect_refusal("confirm 2", "generation 2 was rejected, so stage it again")
+    expect_refusal("rollback 1", no_fallback)
+    expect run_command("dev stage -", input: "mended")
+      == CommandResult { stdout: "staged in slot b: generation 3, on trial, 0 of 3 boots used\n" }
+  })
+}
+
+test "rollback refuses any generation but the last confirmed profile's" with scenarios {
+  with_trial(() => {
+    expect boot() == "dark"
+    expect_refusal("rollback 2", "generation 2 isn't the last confirmed profile")
+    confirm(2)
+    expect_refusal("rollback 1", "generation 1 isn't the last confirmed profile")
+    expect_refusal("rollback 3", "generation 3 isn't the last confirmed profile")
+  })
+}
+
+test "staging ends the chance to roll back, even if that trial is rejected" with scenarios {
+  on_device(() => {
+    plant_confirmed("slot-a", 1, "good")
+    plant_confirmed("slot-b", 2, "typo")
+    stage("dark", boots: 1)
+    expect_refusal("rollback 2", no_fallback)
+    expect profiles("reject 3") == backed_out(3, fallback: 2)
+    expect_refusal("rollback 2", no_fallback)
+    expect_refusal("rollback 1", "generation 1 isn't the last confirmed profile")
+  })
+}
+
 test "backing out needs a whole, older, confirmed profile in the other slot" with scenarios {
-  (command, state) = each(("reject", on_trial), ("reject", State.rejected(none)))
+  (command, state) = each(
+    ("reject", on_trial),
+    ("rollback", State.confirmed),
+    ("reject", State.rejected(none)),
+    ("rollback", State.rejected(none)),
+  )
+
   (named, other) = each(("slot-a", "slot-b"), ("slot-b", "slot-a"))
   on_device(() => {
     plant(named, 0, state, "dark")
@@ -104,10 +161,11 @@ test "backing out needs a whole, older, confirmed profile in the other slot" wit
 
 test "a repeat prints the same line, and keeps the first reason or the lack of one" with scenarios {
   (first, shown) = each(("", "rejected"), ("--reason first", "rejected: first"))
-  with_trial(() => {
-    expect profiles("reject 2 {first}") == backed_out(2, fallback: 1)
+  (way, again) = (each(WayOut.all), each(WayOut.all))
+  ready_to(way, () => {
+    expect profiles("{way.name} 2 {first}") == backed_out(2, fallback: 1)
     before = slot_files()
-    expect profiles("reject 2 {each("", "--reason second")}") == backed_out(2, fallback: 1)
+    expect profiles("{again.name} 2 {each("", "--reason second")}") == backed_out(2, fallback: 1)
     expect slot_files() == before
     expect status().ends_with("generation 2, {shown}\n")
   })
@@ -126,9 +184,10 @@ test "any other reason is a wrong command line" with scenarios {
   too_long = ["x".repeat(201), "é".repeat(100) + "x"]
   controls: List<Text> = ["a\nb", "a\t", "\u{1b}[2J", "\u{7f}", "\u{80}", "\u{9f}"]
   reason = each(controls + too_long + ["", not_utf8])
-  with_trial(() => {
+  way = each(WayOut.all)
+  ready_to(way, () => {
     before = slot_files()
-    result = profiles("reject 2 --reason '{reason}'")
+    result = profiles("{way.name} 2 --reason '{reason}'")
     expect result.exit_code == 2 and result.stdout == ""
     expect result.stderr.contains("has to be 1 to 200 bytes of UTF-8, with no control characters")
     expect slot_files() == before
@@ -136,11 +195,11 @@ test "any other reason is a wrong command line" with scenarios {
 }
 
 test "a slot that can't be read stops backing out, whichever generation is named" with scenarios {
-  with_trial(() => {
-    side = each("a", "b")
+  (way, side) = (each(WayOut.all), each("a", "b"))
+  ready_to(way, () => {
     before = slot_files()
     main_host().edit_disk(disk => { disk.denied = ["dev/slot-{side}"] })
-    expect profiles("reject {each(1..=3)}") == refused(
+    expect profiles("{way.name} {each(1..=3)}") == refused(
       "nothing was changed, because slot {side} can't be read: \"dev/slot-{side}\": access is denied"
     )
 
@@ -151,11 +210,10 @@ test "a slot that can't be read stops backing out, whichever generation is named
 
 test "a store that's missing, or can't be locked, written or synced, is a file error"
     with scenarios {
-  on_device(() => {
-    expect profiles("reject 2")
-      == CommandResult { exit_code: 2, stderr: "profiles: \"dev/.\": no such file or folder\n" }
-    plant_confirmed("slot-a", 1, "good")
-    plant("slot-b", 2, on_trial, "dark")
+  way = each(WayOut.all)
+  ready_to(way, () => {
+    expect run_command("other {way.name} 2")
+      == CommandResult { exit_code: 2, stderr: "profiles: \"other/.\": no such file or folder\n" }
     before = slot_files()
     match each(0..3) {
       0 => main_host().edit_disk(disk => { disk.has_flock = false })
@@ -163,7 +221,7 @@ test "a store that's missing, or can't be locked, written or synced, is a file e
       else => set_disk_fault(:full)
     }
 
-    result = profiles("reject 2")
+    result = profiles("{way.name} 2")
     expect result.exit_code == 2 and result.stdout == ""
     expect slot_files() == before
   })

@@ -2,7 +2,7 @@
 import io
 import sim
 import server/scenarios { CommandResult, HostProcess, main_host, start_command }
-import ./helpers { boot, booted, plant, plant_confirmed, profiles, slot_files, stage }
+import ./helpers { boot, booted, confirm, plant, plant_confirmed, profiles, slot_files, stage }
 import ./main
 import ./slot { Trial }
 
@@ -65,11 +65,12 @@ test "a boot that gets the lock in time starts the trial" with scenarios {
 }
 
 test "the other commands wait as long as it takes" with scenarios {
+  command = each("stage new.conf", "confirm 2", "reject 2", "rollback 2", "status", "show 2")
   with_trial(() => {
     expect boot() == "risky"
+    if command == "rollback 2" { confirm(2) }
     lock = hold_lock(shared: false)
-    process =
-      start_command("dev {each("stage new.conf", "confirm 2", "reject 2", "status", "show 2")}")
+    process = start_command("dev {command}")
     expect process.wait_for_exit(2m) is none
     _ = take lock
     expect process.wait_for_exit(1s) == 0

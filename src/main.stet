@@ -4,7 +4,7 @@ import system
 import ./generations { Generation }
 import ./messages
 import ./slot { BootLimit, Reason }
-import ./slots
+import ./slots { WayOut }
 import ./store
 
 // A crash at startup would be costly, so indexes and conversions have to be proved safe.
@@ -34,12 +34,16 @@ claim before store.save(_, _) { io.lock returned _ }
 // A sync covers what the command reads only if it follows the lock, or else the read itself.
 claim before io.sync(_) { io.lock returned _ or store.load returned _ }
 
-// A command writes at most once, to the folder that it read, and never to the slot that has the
-// last confirmed profile. Files are changed in no other way.
+// A command writes at most once, to the folder that it read. Only a rollback that names the last
+// confirmed profile writes to that one's slot. Files are changed in no other way.
 claim before store.save(folder, write) {
   store.save never called
     and last store.load(folder) returned found
-    and found.last_confirmed()?.side != write.side
+    and (found.last_confirmed()?.side != write.side
+      or (last cli.read<Options> returned options
+        and options.command is :rollback(generation, _)
+        and found.last_confirmed()?.profile.generation == generation
+        and write.profile.state is :rejected(_)))
 }
 
 claim never uses files except [files.read, store.save, io.make_folders, io.lock, io.sync]
@@ -91,7 +95,8 @@ spec fn is_done(command: Command, output: [u8]) -> Bool {
     }
     :boot => last store.boot returned startup and startup.chosen?.profile.settings.value == output
     :confirm(generation) => store.confirm(_, generation) returned _
-    :reject(generation, _) => store.back_out(_, generation, _) returned _
+    :reject(generation, _) => store.back_out(_, :reject, generation, _) returned _
+    :rollback(generation, _) => store.back_out(_, :rollback, generation, _) returned _
     :status => store.inspect returned _ and store.save never called
     :show(generation) => any store.show(_, shown) returned settings {
       shown == generation and settings.value == output and store.save never called
@@ -108,6 +113,7 @@ type Command =
   | boot  // start the device: print the settings that it should use
   | confirm(generation: Generation)  // make the trial that was booted permanent
   | reject(generation: Generation, BackOut)  // call off a trial
+  | rollback(generation: Generation, BackOut)  // withdraw the last confirmed profile
   | status  // show what each slot holds
   | show(generation: Generation)  // print a profile's settings, without booting it
 
@@ -144,7 +150,8 @@ fn run(options: Options) -> List<u8> {
       store.confirm(folder, generation)
       "generation {generation} is confirmed\n".bytes
     }
-    :reject(generation, back_out) => run_back_out(folder, generation, back_out)
+    :reject(generation, back_out) => run_back_out(folder, :reject, generation, back_out)
+    :rollback(generation, back_out) => run_back_out(folder, :rollback, generation, back_out)
     :status => {
       inspection = store.inspect(folder)
       if inspection.sync_failure is some(e) { log(messages.not_synced(e)) }
@@ -170,8 +177,8 @@ fn run_boot(folder: Path) -> List<u8> {
   chosen.profile.settings.value
 }
 
-fn run_back_out(folder: Path, generation: Generation, options: BackOut) -> List<u8> {
-  fallback = store.back_out(folder, generation, parse_reason(options.reason))
+fn run_back_out(folder: Path, way: WayOut, generation: Generation, options: BackOut) -> List<u8> {
+  fallback = store.back_out(folder, way, generation, parse_reason(options.reason))
   messages.rejected(generation, fallback).into_bytes()
 }
 

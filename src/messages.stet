@@ -58,6 +58,7 @@ pub fn refusal(reason: Refusal) -> Text {
     :rejected(generation) => "generation {generation} was rejected, so stage it again"
     :confirmed(generation) =>
       "generation {generation} is the last confirmed profile, so use rollback to withdraw it"
+    :not_last_confirmed(generation) => "generation {generation} isn't the last confirmed profile"
     :no_fallback => "nothing was changed, because there's no confirmed profile to fall back to"
     :not_found(generation) => "generation {generation} isn't in either slot"
   }

@@ -16,6 +16,8 @@ pub data Slots { a: Slot, b: Slot }
 // A profile, and the slot that it's in or is to be written to.
 pub data Entry { side: Side, profile: Profile }
 
+pub type WayOut = reject | rollback
+
 // The write that rejects a profile, or none if it already is, and what the next boot starts.
 pub data Rejection { write: Entry?, fallback: Generation }
 
@@ -29,6 +31,7 @@ pub type Refusal =
   | expired(Generation)
   | rejected(Generation)
   | confirmed(Generation)
+  | not_last_confirmed(Generation)
   | no_fallback
   | not_found(Generation)
 
@@ -191,9 +194,14 @@ pub fn Slots.confirm(self, generation: Generation) -> Entry? {
 }
 
 // Rejects the profile that has this generation, so that the one in the other slot is booted.
-pub fn Slots.back_out(self, generation: Generation, take reason: Reason?) -> Rejection {
+pub fn Slots.back_out(
+  self,
+  way: WayOut,
+  generation: Generation,
+  take reason: Reason?,
+) -> Rejection {
   @check_readable()
-  var entry = @entry_to_back_out(generation)
+  var entry = @entry_to_back_out(way, generation)
   kept = @confirmed_entry(entry.side.other()) else fail Refusal.no_fallback
   fallback = kept.profile.generation
   if not generations.is_newer(generation, fallback) { fail Refusal.no_fallback }
@@ -203,9 +211,14 @@ pub fn Slots.back_out(self, generation: Generation, take reason: Reason?) -> Rej
   Rejection { write: entry, fallback }
 }
 
-fn Slots.entry_to_back_out(self, generation: Generation) -> Entry {
+fn Slots.entry_to_back_out(self, way: WayOut, generation: Generation) -> Entry {
   if @find(generation) is some(named) and named.profile.state is :rejected(_) { return named }
-  if @last_confirmed()?.profile.generation == generation { fail Refusal.confirmed(generation) }
+  if @last_confirmed() is some(last) and last.profile.generation == generation {
+    if way is :reject { fail Refusal.confirmed(generation) }
+    return last
+  }
+
+  if way is :rollback { fail Refusal.not_last_confirmed(generation) }
   if @newest() is some(newest) and newest.profile.generation == generation { return newest }
   fail Refusal.not_on_trial(generation)
 }

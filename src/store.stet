@@ -4,7 +4,7 @@ import io
 import system
 import ./generations { Generation }
 import ./slot { BootLimit, Reason, Slot }
-import ./slots { Entry, Side, Slots }
+import ./slots { Entry, Side, Slots, WayOut }
 
 const boot_lock_wait = 5s
 
@@ -140,9 +140,14 @@ pub fn confirm(folder: Path, generation: Generation) {
 }
 
 // Returns the generation that the next boot starts. It's safe to repeat after a kill or a failure.
-pub fn back_out(folder: Path, generation: Generation, take reason: Reason?) -> Generation {
+pub fn back_out(
+  folder: Path,
+  way: WayOut,
+  generation: Generation,
+  take reason: Reason?,
+) -> Generation {
   _lock = io.lock(lock_path(folder))
-  rejection = load(folder).back_out(generation, reason) catch slots.Refusal.confirmed(_) {
+  rejection = load(folder).back_out(way, generation, reason) catch slots.Refusal.confirmed(_) {
     io.sync(folder)  // Nobody is told of a confirmation that a power cut could still undo.
     fail slots.Refusal.confirmed(generation)
   }
