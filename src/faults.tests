@@ -2,8 +2,9 @@
 import sim
 import tasks
 import server/scenarios { check_all_or_nothing, check_concurrent, power_loss, run_command }
-import ./helpers { boot, confirm, plant_confirmed, profiles, stage, status }
+import ./helpers { backed_out, boot, confirm, plant_confirmed, profiles, stage, status }
 import ./main
+import ./slots { WayOut }
 
 // Slot b has the last confirmed profile, generation 2. Slot a has generation 3, which has had the
 // first of its two trial boots.
@@ -23,6 +24,34 @@ fn during_trial(scene: fn()) {
 
 test "whatever fails, a confirmation happens completely or not at all" with scenarios {
   during_trial(() => check_all_or_nothing("dev confirm 3", reads: ["dev status"]))
+}
+
+// Slot a has the profile to back out of, generation 3, and slot b has the one to fall back to.
+fn ready_to(way: WayOut, scene: fn()) {
+  during_trial(() => {
+    if way is :rollback { confirm(3) }
+    scene()
+  })
+}
+
+test "whatever fails, a profile is left as it was, or rejected with its whole reason"
+    with scenarios {
+  way = each(WayOut.all)
+  ready_to(way, () => check_all_or_nothing("dev {way.name} 3 --reason 'screen stays dark'", reads: [
+    "dev status", "dev show 2", "dev show 3",
+  ]))
+}
+
+test "whatever fails while backing out, the device starts, and keeps to what it was told"
+    with scenarios {
+  way = each(WayOut.all)
+  ready_to(way, () => {
+    told = simulate(() => profiles("{way.name} 3")).stdout
+    power_loss()
+    first = boot()
+    expect first == "good" or (first == "risky" and told == "")
+    expect boot() == if way is :reject { "good" } else { first }
+  })
 }
 
 test "whatever fails while staging, the confirmed profile survives" with scenarios {
@@ -76,6 +105,24 @@ test "two commands at once act as if one ran after the other" with scenarios {
   during_trial(() => check_concurrent(first.arguments, second.arguments, reads: ["dev status"]))
 }
 
+test "backing out takes its turn with each other command" with scenarios {
+  way = each(WayOut.all)
+  back_out = "dev {way.name} 3 --reason mine"
+  other = each(
+    Command.all.map(command => "{command.arguments}")
+      + ["dev reject 3 --reason theirs", "dev rollback 3 --reason theirs", "dev show 3"]
+  )
+
+  ready_to(way, () => {
+    // These pauses outlast a boot's wait, so the last test has the pairs that end in a boot.
+    if other == "dev boot" or each(true, false) {
+      check_concurrent(other, back_out, reads: ["dev status"])
+    } else {
+      check_concurrent(back_out, other, reads: ["dev status"])
+    }
+  })
+}
+
 const max_file_operations = 60
 
 test "a boot takes its turn with a command that stalls for less than 5 s" with scenarios {
@@ -117,5 +164,24 @@ test "a boot takes its turn with a command that stalls for less than 5 s" with s
         expect slot_a == "slot a: generation 3, on trial, 2 of 2 boots used"
       }
     }
+  })
+}
+
+test "a boot starts while backing out stalls, and never undoes the rejection" with scenarios {
+  (way, stall, operation) = (each(WayOut.all), each(4s, 1m), each(1..=max_file_operations))
+  ready_to(way, () => {
+    (stalled, meanwhile) = sim.pause_at_file_operation(
+      operation,
+      stall,
+      () => profiles("{way.name} 3"),
+      _ => profiles("boot"),
+    )
+
+    booted = meanwhile else return
+    expect operation < max_file_operations  // So no operation was left out.
+    expect stalled == backed_out(3, fallback: 2)
+    expect booted.exit_code == 0 and booted.stdout is "risky" | "good"
+    expect status() == "slot a: generation 3, rejected\nslot b: generation 2, confirmed\n"
+    expect boot() == "good"
   })
 }

@@ -110,6 +110,21 @@ test "a boot without the lock starts while a trial is confirmed and another stag
   })
 }
 
+test "a boot without the lock starts while a profile is rolled back and another staged"
+    with scenarios {
+  (older, newer) = each(("slot-a", "slot-b"), ("slot-b", "slot-a"))
+  scenarios.run(main.main, autostart: false, () => {
+    plant_confirmed(older, 1, "good")
+    plant_confirmed(newer, 2, "typo")
+    startup = boot_during(() => {
+      plant(newer, 2, :rejected(none), "typo")
+      plant(newer, 3, :trial(Trial { boots_used: 0, boots_allowed: 1 }), "risky")
+    })
+
+    expect startup.exit_code == 0 and startup.stdout is "good" | "typo"
+  })
+}
+
 // Makes one write of a history in which each generation is staged and then confirmed.
 fn replay_write(index: Int) {
   generation = index / 2 + 1

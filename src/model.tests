@@ -1,19 +1,22 @@
 // A plain model of the spec. It has no slots and no generations to compare: it just remembers the
-// last confirmed profile, the one on trial, and until the next staging, the one confirmed before.
+// last confirmed profile, the one on trial, and until the next staging, the one confirmed before or
+// the one that was rejected.
 import server/scenarios { power_loss, read_file_bytes, set_disk_fault, write_file }
 import ./helpers { boot, plant_confirmed, profiles }
 import ./main
+import ./slots { WayOut }
 
 type Boots = Int where 1 <= it <= 3
-type Step = stage(Boots) | boot | confirm | tear_trial(u8) | mishap(Mishap)
+type Step = stage(Boots) | boot | confirm | back_out(WayOut) | tear_trial(u8) | mishap(Mishap)
 type Mishap = power_cut | boot_on_full_disk | tear_confirmed(u8)
-type ModelProfile { settings: Text, file: Text }
+type ModelProfile { settings: Text, file: Text, generation: Text }
 type ModelTrial { settings: Text, file: Text, generation: Text, boots_left: Int, is_running: Bool }
 
 type Model {
   confirmed: ModelProfile?,
   superseded: ModelProfile? = none,
   trial: ModelTrial? = none,
+  rejected_generation: Text? = none,
   stagings: Int = 0,
 }
 
@@ -22,6 +25,7 @@ fn Model.fallback(self) -> Text { @confirmed?.settings else "" }
 fn Model.stage(edit self, boots: Boots) {
   @stagings += 1
   @superseded = none
+  @rejected_generation = none
   settings = "profile {@stagings}"
   write_file("new.conf", settings)
 
@@ -51,9 +55,38 @@ fn Model.confirm(edit self) {
   expect profiles("confirm {trial.generation}").exit_code == if trial.is_running { 0 } else { 1 }
   if trial.is_running {
     @superseded = @confirmed
-    @confirmed = ModelProfile { settings: trial.settings, file: trial.file }
+    @confirmed = ModelProfile {
+      settings: trial.settings,
+      file: trial.file,
+      generation: trial.generation,
+    }
+
     @trial = none
   }
+}
+
+fn Model.reject(edit self) {
+  trial = @trial else return
+  expect profiles("reject {trial.generation}").exit_code == if @confirmed is none { 1 } else { 0 }
+  if @confirmed is not none {
+    @rejected_generation = trial.generation
+    @trial = none
+  }
+}
+
+fn Model.roll_back(edit self) {
+  generation = @confirmed?.generation else return
+  expect profiles("rollback {generation}").exit_code == if @superseded is none { 1 } else { 0 }
+  if @superseded is not none {
+    @rejected_generation = generation
+    @confirmed = @superseded.take()
+  }
+}
+
+fn Model.check_rejected(self) {
+  generation = @rejected_generation else return
+  expect profiles("confirm {generation}").exit_code == 1
+  expect profiles("reject {generation}").exit_code == if @confirmed is none { 1 } else { 0 }
 }
 
 fn Model.tear_trial(edit self, at: u8) {
@@ -82,22 +115,36 @@ fn tear(file: Str, at: u8) {
   write_file(file, whole[..Int(at) % whole.size])
 }
 
+fn planted(name: Str, generation: u32, settings: Str) -> ModelProfile {
+  plant_confirmed(name, generation, settings)
+  ModelProfile { settings, file: "dev/{name}", generation: "{generation}" }
+}
+
 // The counter starts just short of the wrap, so that most runs cross it.
 test "any sequence of commands, torn writes and mishaps matches the model" (
   steps: List<Step>,
   saves_to_wrap: Boots,
+  has_superseded: Bool,
 ) with scenarios {
   scenarios.run(main.main, autostart: false, () => {
-    plant_confirmed("slot-a", u32(4_294_967_296 - saves_to_wrap), "factory")
-    var model = Model { confirmed: ModelProfile { settings: "factory", file: "dev/slot-a" } }
+    generation = u32(4_294_967_296 - saves_to_wrap)
+    var model = Model { confirmed: planted("slot-a", generation, "factory") }
+    if has_superseded {
+      model.superseded = planted("slot-b", generation - 1, "prototype")
+    }
+
     for step in steps {
       match step {
         :stage(boots) => model.stage(boots)
         :boot => model.boot()
         :confirm => model.confirm()
+        :back_out(:reject) => model.reject()
+        :back_out(:rollback) => model.roll_back()
         :tear_trial(at) => model.tear_trial(at)
         :mishap(mishap) => model.suffer(mishap)
       }
+
+      model.check_rejected()
     }
 
     // However it ended, the last confirmed profile is still there to fall back to.

@@ -1,5 +1,5 @@
-// Two faults in a row, which the scenarios seldom try: a confirmation is cut off before it's
-// durable, and the power fails after the next operation has built on it.
+// Two faults in a row, which the scenarios seldom try: a confirmation or a rejection is cut off
+// before it's durable, and the power fails after the next operation has built on it.
 import file_details
 import sim
 import system { FakeDisk }
@@ -13,15 +13,20 @@ fn try_out(settings: Str) -> Generation {
   (boot("dev").chosen else panic("it was just staged")).profile.generation
 }
 
-// Leaves "good" confirmed, and fails one of the disk's changes while "better" is being confirmed.
+// Fails one of the changes that the operation makes to the disk.
+fn interrupt(operation: fn()) {
+  before = Fs.changes_tried
+  Fs.failing_changes = [each(0..max_changes)]
+  operation()
+  Fs.failing_changes = []
+  expect Fs.changes_tried - before < max_changes  // So no change was left out.
+}
+
+// Leaves "good" confirmed, and interrupts the confirmation of "better".
 fn interrupt_confirmation() -> Generation {
   confirm("dev", try_out("good"))
   generation = try_out("better")
-  before = Fs.changes_tried
-  Fs.failing_changes = [each(0..max_changes)]
-  confirm("dev", generation) catch _ {}
-  Fs.failing_changes = []
-  expect Fs.changes_tried - before < max_changes  // So no change was left out.
+  interrupt(() => confirm("dev", generation) catch _ {})
   generation
 }
 
@@ -104,6 +109,38 @@ test "a confirmation that a boot has relied on survives a power cut" {
   chosen = boot("dev").chosen
   Disk.restart(each(0..10))
   expect load("dev").last_confirmed() == chosen
+}
+
+test "a confirmation that reject has told of survives a power cut" {
+  generation = interrupt_confirmation()
+  _ = back_out("dev", :reject, generation, none) catch slots.Refusal.confirmed(_) {
+    Disk.restart(each(0..10))
+    expect confirmed_settings() == "better"
+  }
+}
+
+type Teller = repeat | status | confirm | boot
+
+test "a rejection that any command has told of, or relied on, survives a power cut" {
+  way = each(WayOut.all)
+  confirm("dev", try_out("good"))
+  generation = try_out("dark")
+  if way is :rollback { confirm("dev", generation) }
+  interrupt(() => {
+    _ = back_out("dev", way, generation, "why") catch _ {}
+  })
+
+  seen = load("dev")
+  if seen.find(generation)?.profile.state is not some(:rejected(_)) { return }
+  match each(Teller.all) {
+    :repeat => expect back_out("dev", way, generation, none) == 1
+    :status => expect inspect("dev").found == seen
+    :confirm => expect confirm("dev", generation) fails slots.Refusal.rejected(_)
+    :boot => expect boot("dev").chosen?.profile.generation == 1
+  }
+
+  Disk.restart(each(0..10))
+  expect load("dev") == seen
 }
 
 // A boot that runs out of memory before it's counted would do so forever. Each spare copy of the
