@@ -10,8 +10,9 @@ fn staged() -> Profile {
 
 test "a profile reads back" (profile: Profile) { expect decode(encode(profile)) == :holds(profile) }
 
-// The first release wrote these files. If the layout or the checksum changed, every other test
-// would still pass, but an updated device would take its confirmed profile for damage.
+// The first release wrote these files, apart from the rejected ones. If the layout or the checksum
+// changed, every other test would still pass, but an updated device would take its confirmed
+// profile for damage.
 test "slots that are already on devices still read" {
   (hex, generation, state) = each(
     (
@@ -21,6 +22,12 @@ test "slots that are already on devices still read" {
     ),
     ("534c4f546158b6a58336040e13c74a0148776966693d6f6e0ac0ae57", u32(1), State.confirmed),
     ("534c4f541a46ae398336040e13c74a0248776966693d6f6e0ac0bc85", u32(2), State.expired),
+    ("534c4f54a78cccd98336040e13c74a0248776966693d6f6e0ac1389ee0", u32(2), State.rejected(none)),
+    (
+      "534c4f54b6c8d04e8336040e13c74a0248776966693d6f6e0ac1389e446461726b",
+      u32(2),
+      State.rejected("dark"),
+    ),
   )
 
   contents = codec.from_hex(hex) else panic("it's written in hex")

@@ -100,6 +100,39 @@ done
 expect_boot good.conf
 cmp confirmed-slot dev/slot-a
 
+# The largest profiles are rejected or rolled back, with the longest reason, and can still be read.
+# It ends in U+10FEFF, which the library also uses to stand for a byte that isn't UTF-8.
+reason=$(printf '%0196d\364\217\273\277' 0)
+expect_back_out() {
+  expect_exit 2 "$PROGRAM" dev "$1" "$2" --reason "$(printf 'not \377 UTF-8')"
+  expect_exit 0 "$PROGRAM" dev "$1" "$2" --reason "$reason"
+  expect_text out "generation $2 is rejected, and the next boot starts generation 1"
+  expect_exit 0 "$PROGRAM" dev status
+  expect_text out "slot b: generation $2, rejected: $reason"
+  expect_exit 0 "$PROGRAM" dev show "$2"
+  cmp "$3" out
+  expect_boot good.conf
+  cmp confirmed-slot dev/slot-a
+  [ "$(modes)" = '770 660 660' ]
+}
+
+expect_back_out reject 2 huge.conf
+expect_exit 0 "$PROGRAM" dev stage risky.conf
+expect_boot risky.conf
+expect_exit 0 "$PROGRAM" dev confirm 3
+expect_back_out rollback 3 risky.conf
+
+# Rollbacks that are killed at different moments leave a confirmed profile to start.
+cp huge-slot dev/slot-b
+expect_boot huge.conf
+expect_exit 0 "$PROGRAM" dev confirm 2
+for delay in 0.01 0.03 0.05 0.07 0.09 0.11 0.13 0.15 0.2 60; do
+  timeout -s KILL "$delay" "$PROGRAM" dev rollback 2 > told 2> err || [ $? = 137 ]
+  expect_exit 0 "$PROGRAM" dev boot
+  cmp -s good.conf out || { [ ! -s told ] && cmp huge.conf out; } || exit 1
+done
+expect_boot good.conf
+
 expect_exit 2 "$PROGRAM" dev stage missing
 expect_text err 'no such file or folder'
 
