@@ -73,6 +73,28 @@ claim before store.save(folder, write) {
   }
 }
 
+// A profile is saved as rejected only if the command line asks to back out of its generation, and
+// however that write ends, the device has a confirmed profile to start.
+claim before store.save(folder, write) {
+  if write.profile.state is :rejected(_) {
+    last cli.read<Options> returned options
+      and options.command is :reject(generation, _) | :rollback(generation, _)
+      and write.profile.generation == generation
+      and last store.load(folder) returned found
+      and found.at(write.side.other()) is :holds(kept)
+      and slots.leaves_fallback(found, write, kept.generation)
+  }
+}
+
+// Only staging writes over a rejected profile, so nothing else can revive it or change its reason.
+claim before store.save(folder, write) {
+  last store.load(folder) returned found
+    and last cli.read<Options> returned options
+    and if found.at(write.side) is :holds(held) and held.state is :rejected(_) {
+      options.command is :stage(_, _)
+    }
+}
+
 // No other command uses up a trial's boot, or makes it look tried.
 claim before store.boot(_) {
   last cli.read<Options> returned options and options.command is :boot

@@ -85,6 +85,12 @@ pub fn Slots.last_confirmed(self) -> Entry? {
 
 // Returns the profile that has this generation, whatever its state.
 pub fn Slots.find(self, generation: Generation) -> Entry? {
+  claim (result is none)
+    == (not has_generation(@a, generation) and not has_generation(@b, generation))
+  claim if result is some(named) {
+    @at(named.side) is :holds(held) and held == named.profile and held.generation == generation
+  }
+
   if @entry(:a) is some(in_a) and in_a.profile.generation == generation { return in_a }
   if @entry(:b) is some(in_b) and in_b.profile.generation == generation { return in_b }
   none
@@ -104,6 +110,10 @@ pub fn Slots.stage(self, take settings: List<u8>, boots: BootLimit) -> Entry {
   claim if succeeds { result.profile.settings.value == old settings }
   claim if succeeds {
     result.profile.state is :trial(trial) and trial.boots_used == 0 and trial.boots_allowed == boots
+  }
+
+  claim if succeeds and @newest() is some(newest) and newest.profile.state is :rejected(_) {
+    result.side == newest.side
   }
 
   // The generation goes up by one, unless that would look older than the profile that's kept.
@@ -200,6 +210,21 @@ pub fn Slots.back_out(
   generation: Generation,
   take reason: Reason?,
 ) -> Rejection {
+  claim never panics
+  claim succeeds
+    == (may_back_out(self, way, generation, :a) or may_back_out(self, way, generation, :b))
+  claim if succeeds {
+    match result.write {
+      some(write) => rejects(self, write, generation, old reason)
+        and leaves_fallback(self, write, result.fallback)
+      none => is_rejected(self, generation) and starts_confirmed(self, result.fallback)
+    }
+  }
+
+  claim if succeeds and way is :reject and result.write is some(write) {
+    spares_last_confirmed(self, write)
+  }
+
   @check_readable()
   var entry = @entry_to_back_out(way, generation)
   kept = @confirmed_entry(entry.side.other()) else fail Refusal.no_fallback
@@ -253,6 +278,47 @@ pub spec fn confirms(slots: Slots, write: Entry, generation: Generation) -> Bool
     and after(slots, write).last_confirmed() == write
 }
 
+// This slot has that generation, in a state that the command is for, and the other slot has an
+// older, confirmed profile.
+spec fn may_back_out(slots: Slots, way: WayOut, generation: Generation, side: Side) -> Bool {
+  slots.at(side) is :holds(named)
+    and named.generation == generation
+    and slots.at(side.other()) is :holds(kept)
+    and kept.state is :confirmed
+    and generations.is_newer(generation, kept.generation)
+    and match named.state {
+      :trial(_) | :expired => way is :reject
+      :confirmed => way is :rollback
+      :rejected(_) => true
+    }
+}
+
+// The write marks the newest profile, which has this generation, as rejected for this reason.
+pub spec fn rejects(slots: Slots, write: Entry, generation: Generation, reason: Reason?) -> Bool {
+  write.profile.generation == generation
+    and is_update(slots, write)
+    and write.profile.state == :rejected(reason)
+}
+
+pub spec fn is_rejected(slots: Slots, generation: Generation) -> Bool {
+  slots.newest() is some(newest)
+    and newest.profile.generation == generation
+    and newest.profile.state is :rejected(_)
+}
+
+// The next boot has no trial to start, and this generation is the last confirmed one.
+pub spec fn starts_confirmed(slots: Slots, generation: Generation) -> Bool {
+  boots_left(slots) == 0 and slots.last_confirmed()?.profile.generation == generation
+}
+
+// Whether the write is finished or torn, the next boot starts this confirmed generation. If it
+// never begins, there's a confirmed profile too.
+pub spec fn leaves_fallback(slots: Slots, write: Entry, fallback: Generation) -> Bool {
+  starts_confirmed(after(slots, write), fallback)
+    and starts_confirmed(replaced(slots, write.side, :damaged), fallback)
+    and slots.last_confirmed() is not none
+}
+
 // The write changes nothing but the state of the newest profile.
 spec fn is_update(slots: Slots, write: Entry) -> Bool {
   slots.newest() is some(newest)
@@ -262,6 +328,10 @@ spec fn is_update(slots: Slots, write: Entry) -> Bool {
 }
 
 spec fn is_confirmed(held: Slot) -> Bool { held is :holds(profile) and profile.state is :confirmed }
+
+spec fn has_generation(held: Slot, generation: Generation) -> Bool {
+  held is :holds(profile) and profile.generation == generation
+}
 
 spec fn replaced(slots: Slots, side: Side, held: Slot) -> Slots {
   if side is :a { Slots { a: held, b: slots.b } } else { Slots { a: slots.a, b: held } }

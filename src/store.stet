@@ -78,8 +78,14 @@ pub fn boot(folder: Path) -> Startup {
     }
   }
 
-  // Whatever the slots hold, the device never starts with a profile that has expired.
+  // Whatever the slots hold, the device never starts with a profile that has expired or been
+  // rejected.
   claim if succeeds { result.chosen?.profile.state is not some(:expired) }
+  claim if succeeds and result.chosen is some(chosen) {
+    result.found.at(chosen.side) is :holds(held)
+      and held.settings == chosen.profile.settings
+      and held.state is not :rejected(_)
+  }
 
   // A boot that falls back from a used-up trial records that, or else reports why it couldn't.
   claim if succeeds and result.found.record_boot() is some(write) {
@@ -126,6 +132,9 @@ pub fn confirm(folder: Path, generation: Generation) {
 
   claim if fails { has_disk_failed() or Slots.confirm failed }
 
+  // It tells of a rejection only once that's durable.
+  claim if fails slots.Refusal.rejected(_) { io.sync(folder) returned _ }
+
   _lock = io.lock(lock_path(folder))
   change = load(folder).confirm(generation) catch slots.Refusal.rejected(_) {
     io.sync(folder)  // Nobody is told of a rejection that a power cut could still undo.
@@ -146,6 +155,23 @@ pub fn back_out(
   generation: Generation,
   take reason: Reason?,
 ) -> Generation {
+  // It succeeds only once this generation is durably rejected, and says what the next boot starts.
+  claim if succeeds {
+    last load(folder) returned found
+      and ((slots.is_rejected(found, generation)
+          and slots.starts_confirmed(found, result)
+          and io.sync(folder) returned _)
+        or any save(into, write) returned _ {
+          into == folder
+            and slots.rejects(found, write, generation, old reason)
+            and slots.leaves_fallback(found, write, result)
+        })
+  }
+
+  claim if fails {
+    has_disk_failed() or (Slots.back_out failed and save never called)
+  }
+
   _lock = io.lock(lock_path(folder))
   rejection = load(folder).back_out(way, generation, reason) catch slots.Refusal.confirmed(_) {
     io.sync(folder)  // Nobody is told of a confirmation that a power cut could still undo.
@@ -174,6 +200,14 @@ pub fn inspect(folder: Path) -> Inspection {
 
 // This says nothing of the profile's state, so unlike `inspect`, it has nothing to make durable.
 pub fn show(folder: Path, generation: Generation) -> Frozen<List<u8>> {
+  claim if succeeds {
+    last load(folder) returned found and found.find(generation)?.profile.settings == result
+  }
+
+  claim if fails {
+    io.lock failed or (last load(folder) returned found and found.find(generation) is none)
+  }
+
   _lock = io.lock(lock_path(folder), shared: true)
   entry = load(folder).find(generation) else fail slots.Refusal.not_found(generation)
   entry.profile.settings
