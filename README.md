@@ -84,25 +84,34 @@ These hold for whatever the two files contain, and whichever file operations fai
   the two have different paths. Only a missing file counts as empty. A file counts as damaged
   exactly when its header or checksum is wrong, and one that was written whole decodes to the same
   profile.
-- **Writing.** A command saves at most one slot, in DIR, and never the one where it found the last
-  confirmed profile. If that write leaves its slot damaged, the profile is still the last confirmed
-  one. Only a confirmation puts another in its place.
+- **Writing.** A command saves at most one slot, in DIR. Unless it's a `rollback` that names the
+  last confirmed profile, that's never the slot where it found that profile, and if the write leaves
+  its slot damaged, the profile is still the last confirmed one. Only a confirmation or that
+  `rollback` puts another in its place.
 - **Size.** Settings of more than 1,048,576 bytes are never saved, except to the slot that already
   held them, and no folder is made for them.
 - **Booting.** A boot chooses the last confirmed profile, unless the newest one is a trial with a
   boot left and a durable save of its count has succeeded. That count leaves it one boot fewer. A
-  boot never chooses an expired profile, and gives up only if it finds no confirmed one. It goes on
-  to print the settings that it chose, and no others.
+  boot never chooses an expired or rejected profile, and gives up only if it finds no confirmed one.
+  It goes on to print the settings that it chose, and no others.
 - **Waiting.** A command asks for the lock at most once, and sleeps nowhere else. A boot asks to
   wait 5 seconds, and the others without limit.
 - **Ordering.** A later generation is newer than one up to 2,147,483,647 saves before it, across the
   wrap too. A staged profile is always the newest, however many trials came before it.
 - **Confirming.** A profile becomes confirmed only by a `confirm` that names its generation, and
-  only if it's the newest, has had a boot counted, and isn't marked as expired. A boot that falls
-  back from a used-up trial marks it so, unless the lock or that save fails (see NOTES.md).
-- **Success.** `stage` and `confirm` print their result and exit with 0 only after a durable save
-  has succeeded, or for a repeated `confirm`, a sync of DIR. `stage` syncs DIR before it overwrites
-  a slot. `status`, and a boot with no trial, sync it before they report, unless that sync fails.
+  only if it's the newest, has had a boot counted, and isn't marked as expired or rejected. A boot
+  that falls back from a used-up trial marks it as expired, unless the lock or that save fails (see
+  NOTES.md).
+- **Backing out.** The rules accept `reject` exactly for a trial or an expired profile, `rollback`
+  for a confirmed one, and either for a rejected one, when the other slot has an older, confirmed
+  profile. The write keeps the generation and the settings. Whether it's finished or leaves its slot
+  damaged, that older profile is then the last confirmed one, with no trial ahead of it. No other
+  command rejects a profile, and only `stage` writes over a rejected one.
+- **Showing.** `show` prints the settings of a slot that has that generation, and saves nothing.
+- **Success.** `stage`, `confirm`, `reject` and `rollback` print their result and exit with 0 only
+  after a durable save has succeeded, or for a repeat, a sync of DIR. `stage` syncs DIR before it
+  overwrites a slot, and `confirm` before it refuses a profile as rejected. `status`, and a boot
+  with no trial, sync it before they report, unless that sync fails.
 
 ## Where the proofs stop
 - Each is about one run. They show which calls it makes to the library's `io.read`, `io.save`,
@@ -118,9 +127,9 @@ These hold for whatever the two files contain, and whichever file operations fai
 ## What's only tested
 - That the checksum notices damage: every truncation, flipped bit and tear of sample slots.
 - That slots written by the first release still read.
-- That what's saved is what the next run reads, so that a trial never gets too many boots and a
-  confirmation lasts. This is tried under simulated kills, power cuts and disk failures, and with
-  real kills.
+- That what's saved is what the next run reads, so that a trial never gets too many boots, and a
+  confirmation or a rejection lasts. This is tried under simulated kills, power cuts and disk
+  failures, and with real kills.
 - That a boot needs no more memory than staging did. slow/memory.py measures that, and is run by
   hand.
 - That a profile of exactly 1,048,576 bytes is accepted, and that endless input is refused.
@@ -133,4 +142,5 @@ These hold for whatever the two files contain, and whichever file operations fai
 - Whole sequences of commands across the wrap, with torn slots, power cuts and a full disk, against
   a plain model.
 - That a valid command succeeds on a working disk, and that `stage` reads the FILE that it's given.
+- Which reasons are accepted, and that the one that's saved is the one that was typed.
 - The command line, the messages and warnings, and which exit code each failure gets.
