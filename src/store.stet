@@ -208,6 +208,8 @@ pub fn show(folder: Path, generation: Generation) -> Frozen<List<u8>> {
     io.lock failed or (last load(folder) returned found and found.find(generation) is none)
   }
 
+  claim save never called
+
   _lock = io.lock(lock_path(folder), shared: true)
   entry = load(folder).find(generation) else fail slots.Refusal.not_found(generation)
   entry.profile.settings
