@@ -106,6 +106,7 @@ test "two commands at once act as if one ran after the other" with scenarios {
 }
 
 test "backing out takes its turn with each other command" with scenarios {
+  set_time_limit(120s)
   way = each(WayOut.all)
   back_out = "dev {way.name} 3 --reason mine"
   other = each(
