@@ -1,7 +1,10 @@
 # Notes
 
 ## Open questions about the spec
-None.
+- Should `erase` be able to clear the last confirmed profile? Its ticket says that it "empties that
+  slot", and makes no exception. But it doesn't name rules 2, 5 and 11, and a tablet without that
+  profile may not start. So `erase` refuses that slot, and exits with 1. To be rid of the profile,
+  confirm another or roll it back, and then erase it.
 
 ## Rules that must always hold
 1. If the newer slot is half written or has used up its trial boots, the device starts with the
@@ -22,6 +25,9 @@ None.
 10. Backing out always leaves the tablet a confirmed profile to start, wherever the process is
     killed.
 11. Only a `rollback` that names the last confirmed profile can withdraw it.
+12. Once `erase` tells me that a slot is empty, it stays empty until I stage again, and DIR has no
+    leftover copy of it, even from a command that was killed earlier.
+13. A kill or a power cut during `erase` leaves the slot as it was, or empty.
 
 ## Other rules that a user would notice
 - A trial can be confirmed once a boot has been counted, even if that boot was then killed or fell
@@ -32,20 +38,26 @@ None.
 - Only staging raises the generation.
 - A boot that can't write, as on a full disk, skips the trial and starts the last confirmed profile.
   It warns, and exits with 0. So does a boot whose lock fails, where other commands exit with 2.
-- A confirmation or a rejection that was interrupted is made durable by the first `boot` or `status`
-  that shows it. If the disk can't sync, they warn that a power cut may still undo it, and go on.
-- So it is by a refusal that tells of it: `confirm` of a rejected profile, or `reject` of the last
-  confirmed one. If the disk can't sync, those exit with 2 instead.
-- A boot that had already read the slots when its profile was rejected still starts that profile.
+- A confirmation, a rejection or an erasure that was interrupted is made durable by the first `boot`
+  or `status` that shows it. If the disk can't sync, they warn that a power cut may still undo it,
+  and go on.
+- So it is by a refusal that tells of it: `confirm` of a rejected profile, or `reject` or `erase` of
+  the last confirmed one. If the disk can't sync, those exit with 2 instead.
+- A boot that had already read the slots when its profile was rejected or erased still starts that
+  profile.
 - A reason's control characters are Unicode's: U+0000 to U+001F, and U+007F to U+009F. A reason may
   begin with a dash.
 - A boot that's killed after it was counted has still used up one of the trial's boots.
 - A slot that can't be read, or is whole but in an unknown format, may hold the last confirmed
-  profile. So `stage`, `confirm`, `reject` and `rollback` refuse until it's mended or removed, while
-  `boot` warns and goes on with the other slot. `show` passes it over, so a generation that it holds
-  "isn't in either slot".
+  profile. So `stage`, `confirm`, `reject`, `rollback` and `erase` refuse until it's mended or
+  removed, while `boot` warns and goes on with the other slot. `show` passes it over, so a
+  generation that it holds "isn't in either slot".
 - To a release from before `reject`, a rejected slot is in an unknown format.
-- If one slot is a link to the other, `stage` refuses until the link is removed.
+- If one slot is a link to the other, `stage` and `erase` refuse until the link is removed.
+- A slot that's a symbolic link to some other file can't be erased, just as it can't be saved to.
+  That's a file error.
+- `erase` clears what killed commands left of both slots, since the same settings may have been
+  staged to either. `status` clears nothing, even when it shows a slot as empty.
 - If the last confirmed slot itself is damaged or can't be read, a boot warns and uses what the
   other slot has, which may be the profile that was confirmed before it.
 - The first generation is 1, and 0 follows 4,294,967,295.
