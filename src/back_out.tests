@@ -2,8 +2,8 @@
 import system
 import server/scenarios { CommandResult, main_host, run_command, set_disk_fault, write_file }
 import ./helpers {
-  backed_out, boot, booted, confirm, plant, plant_confirmed, profiles, refused, slot_files, stage,
-  status,
+  backed_out, boot, booted, confirm, expect_refusal, plant, plant_confirmed, profiles, refused,
+  slot_files, stage, status,
 }
 import ./main
 import ./slot { State, Trial }
@@ -29,12 +29,6 @@ fn ready_to(way: WayOut, scene: fn()) {
     plant("slot-b", 2, if way is :reject { on_trial } else { :confirmed }, "dark")
     scene()
   })
-}
-
-fn expect_refusal(command: Str, message: Str) {
-  before = slot_files()
-  expect profiles(command) == refused(message)
-  expect slot_files() == before
 }
 
 test "a dark screen is called off before its five boots, and the good profile stays"

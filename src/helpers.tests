@@ -40,6 +40,14 @@ pub fn refused(message: Str) -> CommandResult {
   CommandResult { exit_code: 1, stderr: "profiles: {message}\n" }
 }
 
+pub fn erased(side: Str) -> CommandResult { CommandResult { stdout: "slot {side} is empty\n" } }
+
+pub fn expect_refusal(command: Str, message: Str) {
+  before = slot_files()
+  expect profiles(command) == refused(message)
+  expect slot_files() == before
+}
+
 pub fn backed_out(generation: u32, fallback: u32) -> CommandResult {
   CommandResult {
     stdout: "generation {generation} is rejected, and the next boot starts generation {fallback}\n",

@@ -4,7 +4,7 @@ import system
 import ./generations { Generation }
 import ./messages
 import ./slot { BootLimit, Reason }
-import ./slots { WayOut }
+import ./slots { Side, WayOut }
 import ./store
 
 // A crash at startup would be costly, so indexes and conversions have to be proved safe.
@@ -46,7 +46,7 @@ claim before store.save(folder, write) {
         and write.profile.state is :rejected(_)))
 }
 
-claim never uses files except [files.read, store.save, io.make_folders, io.lock, io.sync]
+claim never uses files except [files.read, store.save, io.remove, io.make_folders, io.lock, io.sync]
 
 // No save brings in more than 1,048,576 bytes of settings. Larger ones were already in that slot.
 claim before store.save(folder, write) {
@@ -119,6 +119,7 @@ spec fn is_done(command: Command, output: [u8]) -> Bool {
     :confirm(generation) => store.confirm(_, generation) returned _
     :reject(generation, _) => store.back_out(_, :reject, generation, _) returned _
     :rollback(generation, _) => store.back_out(_, :rollback, generation, _) returned _
+    :erase(side) => store.erase(_, side) returned _
     :status => store.inspect returned _ and store.save never called
     :show(generation) => any store.show(_, shown) returned settings {
       shown == generation and settings.value == output and store.save never called
@@ -136,6 +137,7 @@ type Command =
   | confirm(generation: Generation)  // make the trial that was booted permanent
   | reject(generation: Generation, BackOut)  // call off a trial
   | rollback(generation: Generation, BackOut)  // withdraw the last confirmed profile
+  | erase(slot: Side)  // empty slot a or b, unless it holds the last confirmed profile
   | status  // show what each slot holds
   | show(generation: Generation)  // print a profile's settings, without booting it
 
@@ -174,6 +176,10 @@ fn run(options: Options) -> List<u8> {
     }
     :reject(generation, back_out) => run_back_out(folder, :reject, generation, back_out)
     :rollback(generation, back_out) => run_back_out(folder, :rollback, generation, back_out)
+    :erase(side) => {
+      store.erase(folder, side)
+      messages.erased(side).into_bytes()
+    }
     :status => {
       inspection = store.inspect(folder)
       if inspection.sync_failure is some(e) { log(messages.not_synced(e)) }

@@ -13,6 +13,8 @@ pub fn rejected(generation: Generation, fallback: Generation) -> Text {
   "generation {generation} is rejected, and the next boot starts generation {fallback}\n"
 }
 
+pub fn erased(side: Side) -> Text { "slot {side.name} is empty\n" }
+
 // Returns a line for each thing that went wrong, and one for the profile that was chosen.
 pub fn boot_report(startup: Startup) -> List<Text> {
   var lines = List<Text>()
@@ -61,6 +63,8 @@ pub fn refusal(reason: Refusal) -> Text {
     :not_last_confirmed(generation) => "generation {generation} isn't the last confirmed profile"
     :no_fallback => "nothing was changed, because there's no confirmed profile to fall back to"
     :not_found(generation) => "generation {generation} isn't in either slot"
+    :needed(side) =>
+      "nothing was changed, because slot {side.name} holds the last confirmed profile"
   }
 }
 

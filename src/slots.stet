@@ -34,6 +34,7 @@ pub type Refusal =
   | not_last_confirmed(Generation)
   | no_fallback
   | not_found(Generation)
+  | needed(Side)
 
 pub fn Slots.at(self, side: Side) -> read Slot {
   match side {
@@ -246,6 +247,12 @@ fn Slots.entry_to_back_out(self, way: WayOut, generation: Generation) -> Entry {
   if way is :rollback { fail Refusal.not_last_confirmed(generation) }
   if @newest() is some(newest) and newest.profile.generation == generation { return newest }
   fail Refusal.not_on_trial(generation)
+}
+
+// Any slot may be erased but the last confirmed profile's, which the device needs to start.
+pub fn Slots.check_erasable(self, side: Side) {
+  @check_readable()
+  if @last_confirmed()?.side == side { fail Refusal.needed(side) }
 }
 
 // The terms that the claims use.

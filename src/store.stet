@@ -1,5 +1,6 @@
 // Keeps the two slots in a folder. Each operation holds the folder's lock from its read to its
 // write, and returns only when what it wrote is durable.
+import file_details
 import io
 import system
 import ./generations { Generation }
@@ -40,7 +41,7 @@ pub fn stage(folder: Path, take settings: List<u8>, boots: BootLimit) -> Entry {
   write
 }
 
-// If one slot is a link to the other, a save could replace what both of them hold.
+// If one slot is a link to the other, a save or a removal could lose what both of them hold.
 fn check_apart(folder: Path) {
   claim succeeds == (io.is_same_file returned false)
 
@@ -187,6 +188,30 @@ pub fn back_out(
   rejection.fallback
 }
 
+// It's safe to repeat this after a kill or a failure.
+pub fn erase(folder: Path, side: Side) {
+  _lock = io.lock(lock_path(folder))
+  found = load(folder)
+  found.check_erasable(side) catch slots.Refusal.needed(_) {
+    io.sync(folder)  // Nobody is told of a confirmation that a power cut could still undo.
+    fail slots.Refusal.needed(side)
+  }
+
+  check_apart(folder)
+  if found.at(side) is not :empty { check_not_link(slot_path(folder, side)) }
+
+  // A confirmation that was killed may be visible but not yet durable. It has to be, before the
+  // profile that it superseded is removed.
+  io.sync(folder)
+
+  io.remove(slot_path(folder, side))
+}
+
+// Removing a symbolic link would leave the settings in the file that it leads to.
+fn check_not_link(path: Path) {
+  if file_details.metadata(path, follow: false)?.kind is some(:link) { fail io.error(path, :link) }
+}
+
 pub data Inspection { found: Slots, sync_failure: io.Error? }
 
 pub fn inspect(folder: Path) -> Inspection {
@@ -215,9 +240,9 @@ pub fn show(folder: Path, generation: Generation) -> Frozen<List<u8>> {
   entry.profile.settings
 }
 
-// A confirmation or a rejection that was killed may be visible but not yet durable, so a boot or a
-// status syncs before it reports. Both have to work on a failing disk, so this returns the failure
-// for them to warn of.
+// The work of a command that was killed may be visible but not yet durable, so a boot or a status
+// syncs before it reports. Both have to work on a failing disk, so this returns the failure for
+// them to warn of.
 fn try_to_sync(folder: Path) -> io.Error? {
   io.sync(folder) catch e { return e }
   none
