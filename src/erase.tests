@@ -2,10 +2,10 @@
 import crc
 import file_details
 import io
-import server/scenarios { CommandResult, main_host, run_command, set_disk_fault, write_file }
+import server/scenarios { CommandResult, main_host, run_command, write_file }
 import ./helpers {
-  backed_out, boot, confirm, erased, expect_refusal, plant, plant_confirmed, profiles, refused,
-  slot_files, stage, status,
+  backed_out, boot, confirm, erased, expect_refusal, names, plant, plant_confirmed, profiles,
+  refused, slot_files, stage, status,
 }
 import ./main
 import ./slot { State, Trial }
@@ -21,8 +21,6 @@ fn with_trial(scene: fn()) {
     scene()
   })
 }
-
-fn names() -> List<Text> { main_host().run_function(() => io.list_names("dev")) }
 
 fn needed(side: Str) -> Text {
   "nothing was changed, because slot {side} holds the last confirmed profile"

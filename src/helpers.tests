@@ -1,5 +1,6 @@
 // Steps for the tests that run the real main on a simulated machine. Its store is in dev/.
-import server/scenarios { CommandResult, read_file_bytes, run_command, write_file }
+import io
+import server/scenarios { CommandResult, main_host, read_file_bytes, run_command, write_file }
 import ./slot
 
 pub fn profiles(arguments: Str) -> CommandResult { run_command("dev {arguments}") }
@@ -31,6 +32,8 @@ pub fn plant_confirmed(name: Str, generation: u32, settings: Str) {
 pub fn slot_files() -> (List<u8>?, List<u8>?) {
   (read_file_bytes("dev/slot-a"), read_file_bytes("dev/slot-b"))
 }
+
+pub fn names() -> List<Text> { main_host().run_function(() => io.list_names("dev")) }
 
 pub fn booted(settings: Str, report: [Str]) -> CommandResult {
   CommandResult { stdout: settings, stderr: report.map(line => "profiles: {line}\n").join("") }

@@ -1,6 +1,7 @@
 // Keeps the two slots in a folder. Each operation holds the folder's lock from its read to its
 // write, and returns only when what it wrote is durable.
 import file_details
+import file_trees
 import io
 import system
 import ./generations { Generation }
@@ -204,7 +205,23 @@ pub fn erase(folder: Path, side: Side) {
   // profile that it superseded is removed.
   io.sync(folder)
 
+  // The slot goes last, so that a run that's killed never leaves it empty with a copy beside it.
+  remove_leftovers(folder)
   io.remove(slot_path(folder, side))
+}
+
+// The caller has the lock, so no save is under way. `file_changes.remove_temps` wouldn't do, since
+// it silently skips a file that it can't open, such as another user's.
+fn remove_leftovers(folder: Path) {
+  for name in io.list_names(folder) {
+    if is_leftover(name) { io.remove("{folder}/{name}") }
+  }
+}
+
+// A save that's killed may leave its hidden file behind. Either slot's counts, since the same
+// settings may have been staged to both.
+fn is_leftover(name: Str) -> Bool {
+  file_trees.is_unfinished(name) and Side.all.any(side => name.starts_with(".{file_name(side)}."))
 }
 
 // Removing a symbolic link would leave the settings in the file that it leads to.

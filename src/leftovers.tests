@@ -1,0 +1,127 @@
+// Erasing what commands left behind when they were killed.
+import file_details
+import sim
+import server/scenarios { main_host, power_loss, run_command, write_file }
+import ./helpers {
+  backed_out, boot, confirm, erased, names, plant_confirmed, profiles, stage, status,
+}
+import ./main
+
+const max_file_operations = 60
+
+fn on_device(scene: fn()) {
+  scenarios.run(main.main, autostart: false, files: [("new.conf", "password=hunter2")], () => {
+    plant_confirmed("slot-a", 1, "good")
+    scene()
+  })
+}
+
+// Kills the command just before this file operation, and returns false if it ended sooner.
+fn kill_at(operation: Int, command: Str) -> Bool {
+  (_, killed) =
+    sim.pause_at_file_operation(operation, 1m, () => profiles(command), caller => sim.kill(caller))
+  if operation == max_file_operations { expect killed is none }  // So no operation was left out.
+  killed is not none
+}
+
+// Kills a staging once it has made its hidden file, and returns that file's name.
+fn leave_leftover() -> Text {
+  for operation in 1..=max_file_operations {
+    _ = kill_at(operation, "stage new.conf")
+    if names().first_where(name => name.starts_with(".")) is some(name) { return name }
+  }
+
+  panic("a save makes a hidden file")
+}
+
+test "wherever a command was killed, erase leaves nothing of the slot" with scenarios {
+  commands = ["stage new.conf", "boot", "confirm 2", "rollback 2"]
+  (killed_step, operation) = (each(0..commands.size), each(1..=max_file_operations))
+  on_device(() => {
+    for command in commands[..killed_step] { expect profiles(command).exit_code == 0 }
+    if not kill_at(operation, commands[killed_step]) { return }
+
+    // This doesn't look at the store, since a status would sync it.
+    (side, kept) = if profiles("erase b") == erased("b") {
+      ("b", "slot-a")
+    } else {
+      ("a", "slot-b")
+    }
+
+    if side == "a" {
+      expect killed_step >= 2 and profiles("erase a") == erased("a")
+    }
+
+    expect names() == [kept]
+    power_loss()
+    expect names() == [kept]
+    expect boot() == if side == "b" { "good" } else { "password=hunter2" }
+  })
+}
+
+test "settings that were first staged to the other slot leave no copy either" with scenarios {
+  on_device(() => {
+    plant_confirmed("slot-b", 2, "typo")
+    leftover = leave_leftover()
+    expect profiles("rollback 2") == backed_out(2, fallback: 1)
+    stage("password=hunter2", boots: 1)
+    expect leftover.contains("slot-a") and names().has(leftover)
+    expect profiles("erase b") == erased("b")
+    expect names() == ["slot-a"]
+  })
+}
+
+test "a leftover is removed even if it can't be opened, as another user's can't" with scenarios {
+  on_device(() => {
+    leftover = leave_leftover()
+    main_host().run_function(() => file_details.chmod("dev/{leftover}", 0))
+    expect profiles("erase b") == erased("b")
+    expect names() == ["slot-a"]
+  })
+}
+
+test "a leftover that can't be removed is a file error, and the slot stays" with scenarios {
+  on_device(() => {
+    stage("password=hunter2", boots: 1)
+    before = status()
+    leftover = leave_leftover()
+    main_host().edit_disk(disk => { disk.denied = ["dev/{leftover}"] })
+    result = profiles("erase b")
+    expect result.exit_code == 2 and result.stdout == ""
+    expect status() == before
+  })
+}
+
+test "an erase that's killed never leaves the slot empty with a copy beside it" with scenarios {
+  operation = each(1..=max_file_operations)
+  on_device(() => {
+    stage("password=hunter2", boots: 1)
+    _ = leave_leftover()
+    if not kill_at(operation, "erase b") { return }
+    if each(true, false) { power_loss() }
+    if status().ends_with("slot b: empty\n") { expect names() == ["slot-a"] }
+  })
+}
+
+test "a refusal removes nothing, and erase leaves other people's files alone" with scenarios {
+  on_device(() => {
+    leftover = leave_leftover()
+    others: List<Text> = [leftover.replace("slot-b", "notes"), ".slot-b.swp", "slot-b.bak"]
+    for name in others { write_file("dev/{name}", "not the store's") }
+    before = names()
+    expect profiles("erase a").exit_code == 1
+    expect names() == before
+    expect profiles("erase b") == erased("b")
+    expect names() == (others + ["slot-a"]).sorted()
+  })
+}
+
+test "every spelling of the folder is cleared of leftovers" with scenarios {
+  folder = each("dev", "./dev", "dev/../dev", "/here/./dev") + each("", "/", "/.", "/./.")
+  on_device(() => {
+    stage("password=hunter2", boots: 1)
+    _ = leave_leftover()
+    expect run_command("{folder} erase b") == erased("b")
+    expect names() == ["slot-a"]
+  })
+}
