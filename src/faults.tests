@@ -1,8 +1,10 @@
 // Kills, power cuts, failing disks and commands that run at the same time.
 import sim
 import tasks
-import server/scenarios { check_all_or_nothing, check_concurrent, power_loss, run_command }
-import ./helpers { backed_out, boot, confirm, plant_confirmed, profiles, stage, status }
+import server/scenarios {
+  check_all_or_nothing, check_concurrent, power_loss, run_command, write_file,
+}
+import ./helpers { backed_out, boot, confirm, erased, plant_confirmed, profiles, stage, status }
 import ./main
 import ./slots { WayOut }
 
@@ -51,6 +53,39 @@ test "whatever fails while backing out, the device starts, and keeps to what it 
     first = boot()
     expect first == "good" or (first == "risky" and told == "")
     expect boot() == if way is :reject { "good" } else { first }
+  })
+}
+
+type Erasable = trial | superseded | damaged
+
+// Passes the scene the slot to erase. The other one has the last confirmed profile.
+fn ready_to_erase(held: Erasable, scene: fn(Str)) {
+  during_trial(() => {
+    if held is :superseded { confirm(3) }
+    if held is :damaged { write_file("dev/slot-a", "SLOT half written, password=hun") }
+    scene(if held is :superseded { "b" } else { "a" })
+  })
+}
+
+test "whatever fails, a slot is left as it was, or empty" with scenarios {
+  ready_to_erase(each(Erasable.all), side => {
+    check_all_or_nothing("dev erase {side}", reads: ["dev status", "dev show 2", "dev show 3"])
+  })
+}
+
+test "whatever fails while erasing, the device starts, and keeps to what it was told"
+    with scenarios {
+  held = each(Erasable.all)
+  ready_to_erase(held, side => {
+    told = simulate(() => profiles("erase {side}")).stdout
+    power_loss()
+    if told != "" { expect status().contains("slot {side}: empty\n") }
+    first = boot()
+    match held {
+      :trial => expect first == "good" or (first == "risky" and told == "")
+      :superseded => expect first == "risky"
+      :damaged => expect first == "good"
+    }
   })
 }
 
@@ -115,11 +150,34 @@ test "backing out takes its turn with each other command" with scenarios {
   )
 
   ready_to(way, () => {
-    // These pauses outlast a boot's wait, so the last test has the pairs that end in a boot.
+    // These pauses outlast a boot's wait, so a later test has the pairs that end in a boot.
     if other == "dev boot" or each(true, false) {
       check_concurrent(other, back_out, reads: ["dev status"])
     } else {
       check_concurrent(back_out, other, reads: ["dev status"])
+    }
+  })
+}
+
+test "erasing takes its turn with each other command" with scenarios {
+  set_time_limit(120s)
+  (held, other) = each(
+    (Erasable.trial, "dev stage new.conf"),
+    (Erasable.trial, "dev boot"),
+    (Erasable.trial, "dev confirm 3"),
+    (Erasable.trial, "dev reject 3"),
+    (Erasable.trial, "dev show 3"),
+    (Erasable.superseded, "dev rollback 3"),
+    (Erasable.superseded, "dev erase a"),
+    (Erasable.superseded, "dev status"),
+  )
+
+  ready_to_erase(held, side => {
+    // These pauses outlast a boot's wait, so the last test has the pair that ends in a boot.
+    if other == "dev boot" or each(true, false) {
+      check_concurrent(other, "dev erase {side}", reads: ["dev status"])
+    } else {
+      check_concurrent("dev erase {side}", other, reads: ["dev status"])
     }
   })
 }
@@ -184,5 +242,23 @@ test "a boot starts while backing out stalls, and never undoes the rejection" wi
     expect booted.exit_code == 0 and booted.stdout is "risky" | "good"
     expect status() == "slot a: generation 3, rejected\nslot b: generation 2, confirmed\n"
     expect boot() == "good"
+  })
+}
+
+test "a boot starts while erasing stalls, and never brings the trial back" with scenarios {
+  (stall, operation) = (each(4s, 1m), each(1..=max_file_operations))
+  during_trial(() => {
+    (stalled, meanwhile) = sim.pause_at_file_operation(
+      operation,
+      stall,
+      () => profiles("erase a"),
+      _ => profiles("boot"),
+    )
+
+    booted = meanwhile else return
+    expect operation < max_file_operations  // So no operation was left out.
+    expect stalled == erased("a")
+    expect booted.exit_code == 0 and booted.stdout is "risky" | "good"
+    expect status() == "slot a: empty\nslot b: generation 2, confirmed\n"
   })
 }

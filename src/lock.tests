@@ -65,7 +65,8 @@ test "a boot that gets the lock in time starts the trial" with scenarios {
 }
 
 test "the other commands wait as long as it takes" with scenarios {
-  command = each("stage new.conf", "confirm 2", "reject 2", "rollback 2", "status", "show 2")
+  command =
+    each("stage new.conf", "confirm 2", "reject 2", "rollback 2", "erase b", "status", "show 2")
   with_trial(() => {
     expect boot() == "risky"
     if command == "rollback 2" { confirm(2) }

@@ -1,13 +1,22 @@
 // A plain model of the spec. It has no slots and no generations to compare: it just remembers the
 // last confirmed profile, the one on trial, and until the next staging, the one confirmed before or
-// the one that was rejected.
+// the one that was rejected. Erasing forgets any of them but the last confirmed one.
 import server/scenarios { power_loss, read_file_bytes, set_disk_fault, write_file }
-import ./helpers { boot, plant_confirmed, profiles }
+import ./helpers { boot, plant_confirmed, profiles, status }
 import ./main
-import ./slots { WayOut }
+import ./slots { Side, WayOut }
 
 type Boots = Int where 1 <= it <= 3
-type Step = stage(Boots) | boot | confirm | back_out(WayOut) | tear_trial(u8) | mishap(Mishap)
+
+type Step =
+  | stage(Boots)
+  | boot
+  | confirm
+  | back_out(WayOut)
+  | erase(Side)
+  | tear_trial(u8)
+  | mishap(Mishap)
+
 type Mishap = power_cut | boot_on_full_disk | tear_confirmed(u8)
 type ModelProfile { settings: Text, file: Text, generation: Text }
 type ModelTrial { settings: Text, file: Text, generation: Text, boots_left: Int, is_running: Bool }
@@ -16,8 +25,12 @@ type Model {
   confirmed: ModelProfile?,
   superseded: ModelProfile? = none,
   trial: ModelTrial? = none,
-  rejected_generation: Text? = none,
+  rejected: ModelProfile? = none,
   stagings: Int = 0,
+}
+
+fn ModelTrial.profile(self) -> ModelProfile {
+  ModelProfile { settings: @settings, file: @file, generation: @generation }
 }
 
 fn Model.fallback(self) -> Text { @confirmed?.settings else "" }
@@ -25,7 +38,7 @@ fn Model.fallback(self) -> Text { @confirmed?.settings else "" }
 fn Model.stage(edit self, boots: Boots) {
   @stagings += 1
   @superseded = none
-  @rejected_generation = none
+  @rejected = none
   settings = "profile {@stagings}"
   write_file("new.conf", settings)
 
@@ -55,12 +68,7 @@ fn Model.confirm(edit self) {
   expect profiles("confirm {trial.generation}").exit_code == if trial.is_running { 0 } else { 1 }
   if trial.is_running {
     @superseded = @confirmed
-    @confirmed = ModelProfile {
-      settings: trial.settings,
-      file: trial.file,
-      generation: trial.generation,
-    }
-
+    @confirmed = trial.profile()
     @trial = none
   }
 }
@@ -69,7 +77,7 @@ fn Model.reject(edit self) {
   trial = @trial else return
   expect profiles("reject {trial.generation}").exit_code == if @confirmed is none { 1 } else { 0 }
   if @confirmed is not none {
-    @rejected_generation = trial.generation
+    @rejected = trial.profile()
     @trial = none
   }
 }
@@ -78,13 +86,25 @@ fn Model.roll_back(edit self) {
   generation = @confirmed?.generation else return
   expect profiles("rollback {generation}").exit_code == if @superseded is none { 1 } else { 0 }
   if @superseded is not none {
-    @rejected_generation = generation
+    @rejected = @confirmed
     @confirmed = @superseded.take()
   }
 }
 
+fn Model.erase(edit self, side: Side) {
+  file = "dev/slot-{side.name}"
+  is_needed = @confirmed?.file == file
+  expect profiles("erase {side.name}").exit_code == if is_needed { 1 } else { 0 }
+  if is_needed { return }
+
+  expect status().contains("slot {side.name}: empty\n")
+  if @trial?.file == file { @trial = none }
+  if @superseded?.file == file { @superseded = none }
+  if @rejected?.file == file { @rejected = none }
+}
+
 fn Model.check_rejected(self) {
-  generation = @rejected_generation else return
+  generation = @rejected?.generation else return
   expect profiles("confirm {generation}").exit_code == 1
   expect profiles("reject {generation}").exit_code == if @confirmed is none { 1 } else { 0 }
 }
@@ -140,6 +160,7 @@ test "any sequence of commands, torn writes and mishaps matches the model" (
         :confirm => model.confirm()
         :back_out(:reject) => model.reject()
         :back_out(:rollback) => model.roll_back()
+        :erase(side) => model.erase(side)
         :tear_trial(at) => model.tear_trial(at)
         :mishap(mishap) => model.suffer(mishap)
       }

@@ -51,6 +51,41 @@ test "staging after an interrupted confirmation always leaves a confirmed profil
   expect kept == seen or (kept == "good" and not is_staged)
 }
 
+test "erasing after an interrupted confirmation always leaves a confirmed profile" {
+  _ = interrupt_confirmation()
+  seen = confirmed_settings()
+  side = each(Side.all)
+  before = Fs.changes_tried
+  Disk.power_loss_after = each(0..max_changes)
+  is_answered = {
+    erase("dev", side) catch slots.Refusal.needed(_) {}
+    true
+  } catch _ {
+    false
+  }
+
+  if is_answered { expect Fs.changes_tried - before < max_changes }
+  Disk.restart(each(0..10))
+  kept = confirmed_settings()
+  expect kept == seen or (kept == "good" and not is_answered)
+}
+
+test "an erasure that any command has told of, or relied on, survives a power cut" {
+  confirm("dev", try_out("good"))
+  _ = stage("dev", "password".bytes, 1)
+  interrupt(() => erase("dev", :b) catch _ {})
+  seen = load("dev")
+  if seen.b is not :empty { return }
+  match each(0..3) {
+    0 => erase("dev", :b)
+    1 => expect inspect("dev").found == seen
+    else => expect boot("dev").chosen?.profile.generation == 1
+  }
+
+  Disk.restart(each(0..10))
+  expect load("dev") == seen
+}
+
 test "a slot is empty only if its file is missing" {
   Fs.files["dev/slot-a"] = []
   expect load("dev") == Slots { a: :damaged, b: :empty }
