@@ -1,7 +1,7 @@
 // Another program holds the store's lock.
 import io
 import sim
-import server/scenarios { CommandResult, HostProcess, main_host, start_command }
+import server/scenarios { CommandResult, HostProcess, main_host, remove_file, start_command }
 import ./helpers { boot, booted, confirm, plant, plant_confirmed, profiles, slot_files, stage }
 import ./main
 import ./slot { Trial }
@@ -152,5 +152,37 @@ test "a boot without the lock starts what was last confirmed at some moment of i
     expect startup.exit_code == 0
     expect startup.stdout.to_int() is some(generation)
       and writes_before / 2 <= generation <= writes_after / 2
+  })
+}
+
+// Puts a confirmed profile and a trial in new files, as saves do. The next read of the trial's slot
+// stalls once it has opened that file, until this is called again.
+fn replace_slots(confirmed: u32, trial: u32, trial_name: Str) {
+  for name in ["slot-a", "slot-b"] {
+    remove_file("dev/{name}")
+    if name == trial_name {
+      plant(name, trial, :trial(Trial { boots_used: 0, boots_allowed: 1 }), "risky")
+    } else {
+      plant_confirmed(name, confirmed, "{confirmed}")
+    }
+  }
+
+  expect main_host().edit_disk(disk => disk.stall("dev/{trial_name}"))
+}
+
+// The boot sees a trial wherever it looks, and the same generation in slot b both times.
+test "a boot without the lock starts while an erased generation is used again" with scenarios {
+  scenarios.run(main.main, autostart: false, () => {
+    main_host().edit_disk(disk => { disk.has_flock = false })
+    replace_slots(confirmed: 1, trial: 4, trial_name: "slot-b")
+    process = start_command("dev boot")
+    expect process.wait_for_exit(1s) is none
+
+    // That trial is erased, and staging goes on from generation 1.
+    replace_slots(confirmed: 2, trial: 3, trial_name: "slot-a")
+    expect process.wait_for_exit(1s) is none
+    replace_slots(confirmed: 3, trial: 4, trial_name: "slot-b")
+    _ = main_host().edit_disk(disk => disk.stall(none))
+    expect process.wait_for_exit(1s) == 0 and process.stdout() == "3"
   })
 }

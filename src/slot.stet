@@ -34,7 +34,8 @@ pub Profile is Bytes { is_saved = true }
 // A damaged slot is known to hold nothing of use. An unreadable one may be fine.
 pub type Slot = empty | damaged | unreadable(reason: Text) | holds(Profile)
 
-// This tells one write of a slot from the next, without keeping its settings in memory.
+// This tells one write of a slot from the next, without keeping its settings in memory. After an
+// erasure, an earlier revision may come again.
 pub fn Slot.revision(self) -> (Generation, State)? {
   :holds(profile) = self else return none
   (profile.generation, profile.state)

@@ -274,12 +274,22 @@ fn load(folder: Path) -> Slots {
 
 // Whoever has the lock may confirm slot a and stage over slot b between the two reads, and then
 // neither would look confirmed. If slot b wasn't written meanwhile, the store held both at once.
+//
+// An erasure can bring slot b back to how it looked, whether empty or with a generation that's used
+// again. So before it reports that nothing is confirmed, this asks whether the folder changed too.
 fn load_unlocked(folder: Path) -> Slots {
   loop {
+    folder_before = try_to_stat(folder)
     before = load_slot(folder, :b).revision()
     found = load(folder)
-    if found.b.revision() == before { return found }
+    if found.b.revision() != before { continue }
+    if found.last_confirmed() is not none or try_to_stat(folder) == folder_before { return found }
   }
+}
+
+// A boot goes on without this, since the slots may still be readable.
+fn try_to_stat(folder: Path) -> io.Stat? {
+  io.stat(folder) catch _ { none }
 }
 
 fn load_slot(folder: Path, side: Side) -> Slot {
