@@ -133,6 +133,33 @@ for delay in 0.01 0.03 0.05 0.07 0.09 0.11 0.13 0.15 0.2 60; do
 done
 expect_boot good.conf
 
+# The largest profiles are erased, along with whatever killed commands have left of them.
+expect_erased() {
+  expect_exit 0 "$PROGRAM" dev erase b
+  expect_text out 'slot b is empty'
+  [ "$(ls -A dev)" = slot-a ]
+  cmp confirmed-slot dev/slot-a
+}
+
+expect_erased
+expect_exit 0 "$PROGRAM" dev stage risky.conf
+expect_exit 1 "$PROGRAM" dev erase a
+expect_erased
+expect_exit 1 "$PROGRAM" dev show 2
+
+# This kills a boot as soon as its hidden file appears. It may be too late, so it has several tries.
+for _ in 1 2 3 4 5; do
+  cp huge-slot dev/slot-b
+  : > err
+  "$PROGRAM" dev boot > out 2> err &
+  while [ ! -s err ] && [ -z "$(ls -A dev | grep -v '^slot-')" ]; do :; done
+  kill -KILL $! 2> /dev/null || true
+  wait $! || [ $? = 137 ]
+  expect_erased
+done
+
+expect_boot good.conf
+
 expect_exit 2 "$PROGRAM" dev stage missing
 expect_text err 'no such file or folder'
 
