@@ -35,7 +35,7 @@ claim before store.save(_, _) { io.lock returned _ }
 claim before io.sync(_) { io.lock returned _ or store.load returned _ }
 
 // A command writes at most once, to the folder that it read. Only a rollback that names the last
-// confirmed profile writes to that one's slot. Files are changed in no other way.
+// confirmed profile writes to that one's slot.
 claim before store.save(folder, write) {
   store.save never called
     and last store.load(folder) returned found
@@ -46,7 +46,27 @@ claim before store.save(folder, write) {
         and write.profile.state is :rejected(_)))
 }
 
-claim never uses files except [files.read, store.save, io.remove, io.make_folders, io.lock, io.sync]
+// Only `erase` removes files, and only the slot that it names and leftovers. That never costs the
+// last confirmed profile, whose confirmation has first been made durable.
+claim before store.remove(folder, name) {
+  io.lock returned _
+    and io.sync(folder) returned _
+    and last cli.read<Options> returned options
+    and options.command is :erase(side)
+    and store.is_erased_with(name, side)
+    and last store.load(folder) returned found
+    and slots.is_safe_to_erase(found, side)
+}
+
+// Files are changed in no other way.
+claim never uses files except [
+  files.read,
+  store.save,
+  store.remove,
+  io.make_folders,
+  io.lock,
+  io.sync,
+]
 
 // No save brings in more than 1,048,576 bytes of settings. Larger ones were already in that slot.
 claim before store.save(folder, write) {
@@ -119,7 +139,7 @@ spec fn is_done(command: Command, output: [u8]) -> Bool {
     :confirm(generation) => store.confirm(_, generation) returned _
     :reject(generation, _) => store.back_out(_, :reject, generation, _) returned _
     :rollback(generation, _) => store.back_out(_, :rollback, generation, _) returned _
-    :erase(side) => store.erase(_, side) returned _
+    :erase(side) => store.erase(_, side) returned _ and store.save never called
     :status => store.inspect returned _ and store.save never called
     :show(generation) => any store.show(_, shown) returned settings {
       shown == generation and settings.value == output and store.save never called

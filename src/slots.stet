@@ -251,6 +251,10 @@ fn Slots.entry_to_back_out(self, way: WayOut, generation: Generation) -> Entry {
 
 // Any slot may be erased but the last confirmed profile's, which the device needs to start.
 pub fn Slots.check_erasable(self, side: Side) {
+  claim succeeds
+    == (@a is not :unreadable(_) and @b is not :unreadable(_) and @last_confirmed()?.side != side)
+  claim if succeeds { is_safe_to_erase(self, side) }
+
   @check_readable()
   if @last_confirmed()?.side == side { fail Refusal.needed(side) }
 }
@@ -324,6 +328,14 @@ pub spec fn leaves_fallback(slots: Slots, write: Entry, fallback: Generation) ->
   starts_confirmed(after(slots, write), fallback)
     and starts_confirmed(replaced(slots, write.side, :damaged), fallback)
     and slots.last_confirmed() is not none
+}
+
+// No confirmed profile can be hiding in a slot that wasn't read, and with this slot empty, the last
+// confirmed profile is still the same.
+pub spec fn is_safe_to_erase(slots: Slots, side: Side) -> Bool {
+  slots.a is not :unreadable(_)
+    and slots.b is not :unreadable(_)
+    and replaced(slots, side, :empty).last_confirmed() == slots.last_confirmed()
 }
 
 // The write changes nothing but the state of the newest profile.

@@ -191,6 +191,14 @@ pub fn back_out(
 
 // It's safe to repeat this after a kill or a failure.
 pub fn erase(folder: Path, side: Side) {
+  // It succeeds only once the slot's file is durably gone, and so is each leftover that it listed.
+  claim if succeeds {
+    remove(folder, file_name(side)) returned _ and has_no_leftovers(folder)
+  }
+
+  // It tells of a confirmation only once that's durable.
+  claim if fails slots.Refusal.needed(_) { io.sync(folder) returned _ }
+
   _lock = io.lock(lock_path(folder))
   found = load(folder)
   found.check_erasable(side) catch slots.Refusal.needed(_) {
@@ -207,20 +215,22 @@ pub fn erase(folder: Path, side: Side) {
 
   // The slot goes last, so that a run that's killed never leaves it empty with a copy beside it.
   remove_leftovers(folder)
-  io.remove(slot_path(folder, side))
+  remove(folder, file_name(side))
 }
 
 // The caller has the lock, so no save is under way. `file_changes.remove_temps` wouldn't do, since
 // it silently skips a file that it can't open, such as another user's.
 fn remove_leftovers(folder: Path) {
   for name in io.list_names(folder) {
-    if is_leftover(name) { io.remove("{folder}/{name}") }
+    if is_leftover(name) { remove(folder, name) }
   }
 }
 
 // A save that's killed may leave its hidden file behind. Either slot's counts, since the same
 // settings may have been staged to both.
 fn is_leftover(name: Str) -> Bool {
+  claim if result { name != "slot-a" and name != "slot-b" }
+
   file_trees.is_unfinished(name) and Side.all.any(side => name.starts_with(".{file_name(side)}."))
 }
 
@@ -313,6 +323,14 @@ fn save(folder: Path, write: Entry) {
   io.save(slot_path(folder, write.side), slot.encode(write.profile))
 }
 
+fn remove(folder: Path, name: Str) {
+  claim before io.remove(path, durable) { folder.inside(name) == path and durable }
+  claim if succeeds { io.remove returned _ } else { io.remove failed }
+  claim never uses files except [io.remove]
+
+  io.remove(folder.inside(name) else panic("it's one name, and the folder isn't an empty path"))
+}
+
 // This can only name a folder, so a lock never makes a file in place of a missing one. With just a
 // slash added, a folder that was written as `dev/.` would be an invalid path.
 fn lock_path(folder: Path) -> Path { "{folder}/." }
@@ -320,6 +338,7 @@ fn lock_path(folder: Path) -> Path { "{folder}/." }
 // This uses `inside`, since a proof can't see what an interpolated path holds.
 fn slot_path(folder: Path, side: Side) -> Path {
   claim system.is_joined_inside(result.bytes, folder.bytes, file_name(side))
+  claim folder.inside(file_name(side)) == result  // So it's the file that `erase` removes.
 
   folder.inside(file_name(side)) else panic("the command line refuses an empty folder")
 }
@@ -342,6 +361,18 @@ pub proof fn sides_are_apart(folder: Path) {
 // The terms that the claims use.
 
 spec fn has_disk_failed() -> Bool { io.lock failed or io.sync failed or save failed }
+
+// Each leftover in the folder's latest listing has been removed.
+spec fn has_no_leftovers(folder: Path) -> Bool {
+  last io.list_names(folder) returned names and every name in names {
+    if is_leftover(name) { remove(folder, name) returned _ }
+  }
+}
+
+// The name is this slot's file, or else a leftover.
+pub spec fn is_erased_with(name: Str, side: Side) -> Bool {
+  name == file_name(side) or is_leftover(name)
+}
 
 // The folder was synced, or else that was tried and there's a failure to warn of.
 spec fn has_synced(folder: Path, failure: io.Error?) -> Bool {
