@@ -25,14 +25,15 @@ starts with the last confirmed profile.
 | `DIR confirm GENERATION` | Makes that trial permanent. Give it the generation that the latest boot reported. It's safe to repeat. |
 | `DIR reject GENERATION [--reason TEXT]` | Calls off that trial, whether it's unbooted, running or expired. |
 | `DIR rollback GENERATION [--reason TEXT]` | Withdraws the last confirmed profile. The one that it superseded is the last confirmed again, with no trial. |
+| `DIR erase SLOT` | Empties slot `a` or `b`, unless it holds the last confirmed profile. It's safe to repeat. |
 | `DIR status` | Shows what each slot holds, and changes nothing. |
 | `DIR show GENERATION` | Prints that profile's settings, byte for byte, whatever its state. It isn't a boot, and changes nothing. |
 
 The exit code is 1 for a refusal, such as having nothing to boot, 2 for a wrong command line or a
 file error, and 3 if the work was done but its output was lost.
 
-A damaged slot's generation may be used again, so an old number can come to name a different
-profile. **Confirm the generation that the latest boot reported.**
+A damaged or erased slot's generation may be used again, so an old number can come to name a
+different profile. **Confirm the generation that the latest boot reported.**
 
 A profile can be any bytes, and **at most 1,048,576** of them. Given more, `stage` exits with 1 and
 changes nothing. A larger profile that's already in a slot can still be booted and confirmed. A boot
@@ -54,14 +55,27 @@ layout, src/slots.stet the rules, and src/store.stet the file operations.
     profiles tablet show 2                      # prints brightness=0
 
 Either marks the profile as *rejected*. It keeps its slot, generation and settings until the next
-`stage` replaces it. No boot starts it, even if the other slot is damaged, and it can't be
-confirmed. To use those settings after all, stage them again.
+`stage` replaces it, or you erase it. No boot starts it, even if the other slot is damaged, and it
+can't be confirmed. To use those settings after all, stage them again.
 
 Both refuse unless the other slot holds a whole, older, confirmed profile. **Staging replaces the
 superseded profile, and so ends the chance to roll back,** even if you then reject the new trial.
 
 `status` shows the reason, which is 1 to 200 bytes of UTF-8 with no control characters. It's safe to
 repeat either command, and a repeat keeps the first reason, or lack of one.
+
+## Erasing settings that you've finished with
+    profiles tablet erase b                     # prints slot b is empty
+
+This removes the slot's file, whether it holds a trial or an expired, rejected or superseded
+profile, or is damaged. It also removes the hidden copies that killed commands may have left in DIR.
+An erased trial is over, and **erasing the superseded profile ends the chance to roll back.**
+
+**It refuses to erase the last confirmed profile,** which the tablet needs to start. To be rid of
+that one, confirm a profile that has no password, or roll back, and then erase it.
+
+**The disk's freed space isn't scrubbed,** so someone who can read the raw disk may still recover
+the settings. Nor does `erase` touch copies that you made, such as the FILE that you staged.
 
 ## Sharing a store between users
 A slot that the store creates has mode 0600, and a folder 0700, even under umask 000. One that
@@ -72,8 +86,9 @@ already exists keeps its mode. To share a store with the group `technicians`, it
     chmod 660 tablet/slot-?
 
 **Run those again whenever `stage` has made a new slot,** since that is private even in a shared
-folder. The first `stage` after the first confirmation makes slot-b. Until it's shared, other users
-can't stage, confirm or back out, and their boots warn and pass it over.
+folder. The first `stage` after the first confirmation makes slot-b, and one that fills an erased
+slot makes that anew. Until it's shared, other users can't stage, confirm, back out or erase, and
+their boots warn and pass it over.
 
 Everyone who uses the store should be in that group, including its owner. A user who may only read
 it (0750 and 0640) can't count a trial's boots, and so boots the last confirmed profile.
@@ -107,6 +122,11 @@ These hold for whatever the two files contain, and whichever file operations fai
   profile. The write keeps the generation and the settings. Whether it's finished or leaves its slot
   damaged, that older profile is then the last confirmed one, with no trial ahead of it. No other
   command rejects a profile, and only `stage` writes over a rejected one.
+- **Erasing.** Only `erase` removes files, and only the named slot's and those that are named like a
+  slot's unfinished save. It does so only if both slots could be read, and the last confirmed
+  profile stays the same without that slot, and it syncs DIR first. It prints its result only after
+  it has durably removed the slot's file and each such leftover that it listed, and has saved
+  nothing. That those names cover all that a killed command leaves is only tested.
 - **Showing.** `show` prints the settings of a slot that has that generation, and saves nothing.
 - **Success.** `stage`, `confirm`, `reject` and `rollback` print their result and exit with 0 only
   after a durable save has succeeded, or for a repeat, a sync of DIR. `stage` syncs DIR before it
@@ -128,17 +148,22 @@ These hold for whatever the two files contain, and whichever file operations fai
 - That the checksum notices damage: every truncation, flipped bit and tear of sample slots.
 - That slots written by the first release still read.
 - That what's saved is what the next run reads, so that a trial never gets too many boots, and a
-  confirmation or a rejection lasts. This is tried under simulated kills, power cuts and disk
-  failures, and with real kills.
+  confirmation, a rejection or an erasure lasts. This is tried under simulated kills, power cuts and
+  disk failures, and with real kills.
+- That an interrupted `erase` leaves the slot as it was or empty, and never empty with a copy beside
+  it.
 - That a boot needs no more memory than staging did. slow/memory.py measures that, and is run by
   hand.
 - That a profile of exactly 1,048,576 bytes is accepted, and that endless input is refused.
 - That new slots and folders are private, as is whatever a killed run leaves behind, and that
   existing ones keep their modes.
-- That `stage` refuses slots that are links to one file.
+- That `stage` and `erase` refuse slots that are links to one file, and that `erase` fails for a
+  slot that's a symbolic link to another file.
 - That commands which run at the same time take turns, and that a boot stops waiting in time.
 - That a boot without the lock finds the last confirmed profile while others change the slots. It
-  reads them again if slot b changed meanwhile.
+  reads them again if slot b changed meanwhile, or if it found nothing confirmed and DIR changed.
+  That goes by DIR's modification time, so it can miss two confirmations and an erasure that all
+  come within one tick of the disk's clock.
 - Whole sequences of commands across the wrap, with torn slots, power cuts and a full disk, against
   a plain model.
 - That a valid command succeeds on a working disk, and that `stage` reads the FILE that it's given.
