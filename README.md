@@ -94,55 +94,56 @@ Everyone who uses the store should be in that group, including its owner. A user
 it (0750 and 0640) can't count a trial's boots, and so boots the last confirmed profile.
 
 ## What's proved
-These hold for whatever the two files contain, and whichever file operations fail.
-- **Reading.** A command reads the slots in DIR. Each is read from the file that it's saved to, and
-  the two have different paths. Only a missing file counts as empty. A file counts as damaged
-  exactly when its header or checksum is wrong, and one that was written whole decodes to the same
-  profile.
-- **Writing.** A command saves at most one slot, in DIR. Unless it's a `rollback` that names the
-  last confirmed profile, that's never the slot where it found that profile, and if the write leaves
-  its slot damaged, the profile is still the last confirmed one. Only a confirmation or that
-  `rollback` puts another in its place.
+These hold for one run of a command, whatever the two files contain, and whichever file operations
+fail. A change is *durable* once a power cut can't undo it, and to *sync* DIR makes its changes so.
+- **Reading.** A command reads each slot from the file in DIR that it's saved to, and the two have
+  different paths. Only a missing file counts as empty. A file counts as damaged exactly when its
+  header or checksum is wrong, and one that was written whole reads back as the same profile.
+- **Writing.** A command saves at most one slot, in DIR. Only a `rollback` that names the last
+  confirmed profile writes to that profile's slot. Any other write leaves it the last confirmed one,
+  even if the write is torn, except that a finished `confirm` puts the trial in its place.
 - **Size.** Settings of more than 1,048,576 bytes are never saved, except to the slot that already
   held them, and no folder is made for them.
-- **Booting.** A boot chooses the last confirmed profile, unless the newest one is a trial with a
-  boot left and a durable save of its count has succeeded. That count leaves it one boot fewer. A
-  boot never chooses an expired or rejected profile, and gives up only if it finds no confirmed one.
-  It goes on to print the settings that it chose, and no others.
+- **Booting.** A boot starts a trial only if it's the newest profile, has a boot left, and has been
+  durably saved with one boot fewer. Otherwise it starts the last confirmed profile, and gives up
+  only if it finds none. It never starts an expired or rejected profile. It prints the settings that
+  it chose, and no others.
 - **Waiting.** A command asks for the lock at most once, and sleeps nowhere else. A boot asks to
   wait 5 seconds, and the others without limit.
 - **Ordering.** A later generation is newer than one up to 2,147,483,647 saves before it, across the
   wrap too. A staged profile is always the newest, however many trials came before it.
 - **Confirming.** A profile becomes confirmed only by a `confirm` that names its generation, and
   only if it's the newest, has had a boot counted, and isn't marked as expired or rejected. A boot
-  that falls back from a used-up trial marks it as expired, unless the lock or that save fails (see
-  NOTES.md).
-- **Backing out.** The rules accept `reject` exactly for a trial or an expired profile, `rollback`
-  for a confirmed one, and either for a rejected one, when the other slot has an older, confirmed
-  profile. The write keeps the generation and the settings. Whether it's finished or leaves its slot
-  damaged, that older profile is then the last confirmed one, with no trial ahead of it. No other
-  command rejects a profile, and only `stage` writes over a rejected one.
-- **Erasing.** Only `erase` removes files, and only the named slot's and those that are named like a
-  slot's unfinished save. It does so only if both slots could be read, and the last confirmed
-  profile stays the same without that slot, and it syncs DIR first. It prints its result only after
-  it has durably removed the slot's file and each such leftover that it listed, and has saved
-  nothing. That those names cover all that a killed command leaves is only tested.
+  that falls back from a used-up trial marks it as expired, unless it can't lock DIR, or can't read
+  or write that slot.
+- **Backing out.** `reject` takes only a trial or an expired profile, and `rollback` only a
+  confirmed one, though either may be repeated. Both need an older, confirmed profile in the other
+  slot, and the next boot starts that one, even if the write is torn. The rejected profile keeps its
+  generation and settings. No other command rejects a profile, and only `stage` writes over a
+  rejected one.
+- **Erasing.** `erase` never removes the last confirmed profile or the slot that you didn't name,
+  and removes nothing unless it could read both slots. It reports success only after it has durably
+  removed the named slot, and each file that it took for a killed command's leftover. Telling which
+  files those are is only tested. It saves nothing, and no other command removes a slot.
 - **Showing.** `show` prints the settings of a slot that has that generation, and saves nothing.
-- **Success.** `stage`, `confirm`, `reject` and `rollback` print their result and exit with 0 only
-  after a durable save has succeeded, or for a repeat, a sync of DIR. `stage` syncs DIR before it
-  overwrites a slot, and `confirm` before it refuses a profile as rejected. `status`, and a boot
-  with no trial, sync it before they report, unless that sync fails.
+- **Success.** `stage`, `confirm`, `reject` and `rollback` report success only after a durable save,
+  or for a repeat, a sync of DIR.
+- **After a kill.** A killed command's work may not be durable yet. So `stage` and `erase` sync DIR
+  before they change a slot, and `confirm` before it refuses a profile as rejected. `status`, and a
+  boot with no trial, try to sync it before they report.
 
 ## Where the proofs stop
-- Each is about one run. They show which calls it makes to the library's `io.read`, `io.save`,
-  `io.sync` and `io.lock`, and trust those and the disk to do as they say.
+- They show which reads, saves, removals, syncs and locks a command asks for, and trust the library
+  and the disk to carry those out.
+- They cover the settings that are printed, but no other text. **What `status` says of each slot,
+  and the generation that `stage` or a boot reports, are only tested.**
 - They show that a lock is taken before the slots are read, but not that it's the right one or is
   still held. A boot whose lock fails reads them anyway, and saves nothing. Nothing keeps out
   another program that changes DIR.
-- The last confirmed profile is the newest confirmed one that can be read. If its slot is damaged or
-  can't be read, the proofs speak of what's left.
-- They don't rule out a crash, such as running out of memory. That DIR isn't an empty path is
-  checked at run time.
+- By the last confirmed profile, they mean the newest confirmed one that can be read. If a newer
+  one's slot is damaged or can't be read, that may be the profile that it superseded.
+- They don't rule out a crash, such as running out of memory, or show that a command finishes. That
+  DIR isn't an empty path is checked at run time.
 
 ## What's only tested
 - That the checksum notices damage: every truncation, flipped bit and tear of sample slots.
@@ -150,13 +151,14 @@ These hold for whatever the two files contain, and whichever file operations fai
 - That what's saved is what the next run reads, so that a trial never gets too many boots, and a
   confirmation, a rejection or an erasure lasts. This is tried under simulated kills, power cuts and
   disk failures, and with real kills.
+- That `erase` finds every hidden copy that a killed command left, and spares your own files in DIR.
 - That an interrupted `erase` leaves the slot as it was or empty, and never empty with a copy beside
   it.
 - That a boot needs no more memory than staging did. slow/memory.py measures that, and is run by
   hand.
 - That a profile of exactly 1,048,576 bytes is accepted, and that endless input is refused.
-- That new slots and folders are private, as is whatever a killed run leaves behind, and that
-  existing ones keep their modes.
+- That new slots and folders are private, and that existing ones keep their modes. A killed
+  command's hidden copy of a private slot is private too, but one of a shared slot may be shared.
 - That `stage` and `erase` refuse slots that are links to one file, and that `erase` fails for a
   slot that's a symbolic link to another file.
 - That commands which run at the same time take turns, and that a boot stops waiting in time.
