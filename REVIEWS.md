@@ -48,3 +48,51 @@ two. Unless it says otherwise, a case starts with generation 1 confirmed in slot
 10. **A slot that's a symbolic link out of DIR is never read.** Move slot a elsewhere and link to
     it. `boot` says "access is denied" and finds nothing to start. `erase` of such a slot exits with
     1, as for any that can't be read, though NOTES.md calls erasing a link a file error, which is 2.
+
+## 2027-01-06, second review, of f9bef2c
+**No bug was found.** This looked where the first review didn't, again on the built program:
+- Every pair of slot states under every command but `status`, in both orders, at the wrap and just
+  short of half a turn apart: 6,144 runs against a separate model. Also 960 flipped bits, and the
+  count starting again after 2,147,483,647 stagings.
+- Stores and killed saves from three earlier releases, and those releases on a rolled-back store.
+- Leftovers that are locked, several at once on a disk without record locks, and `erase` among
+  100,000 files whose names resemble a leftover's and aren't UTF-8.
+- Access lists, attributes, a slot's owner and group, strict umasks and an unreadable parent folder.
+- DIR and FILE reached through links, `..` and `/./`, and a kill while `stage` makes nested folders.
+- Terminals, non-blocking pipes, a reset socket, closed input, and signals part way through input.
+- Low limits on open files and file size, and a kernel without `openat2`, `statx` or `faccessat2`.
+
+Old kernels, odd disks and denials were stood in for by injected errors. Real power cuts and a
+second user still haven't been tried.
+
+### More for the owner to decide
+Each of these was seen. None is counted as a bug, since each needs another program to interfere, a
+fault, or a number that's used again, and the documents allow it or don't rule it out.
+
+11. **Replacing DIR during a command can lose the last confirmed profile.** Have a trial in dev's
+    slot b, and generation 2 confirmed in another store's slot b. Stall `dev erase b` as it finishes
+    reading, and run `mv dev old; mv other dev`, as a restore might. It removes the confirmed
+    profile, prints `slot b is empty` and exits with 0, and the trial's password is still in old/.
+    `stage` writes over that profile in the same way. README.md says that nothing keeps out another
+    program. Should it tell the technician to restore under `flock DIR`?
+12. **`stage` can take a FILE that's being rewritten, with no warning.** Stall it between two reads
+    of a 100 KB file, and rewrite that in place. It stages 4,096 old bytes and the rest new, and
+    exits with 0. With no stall, and a rewrite every 2 ms, 111 of 1,000 stagings were empty or
+    short. None was when the writer renamed its file into place. The result is only a trial, but it
+    ends the chance to roll back. Should `stage` refuse a file that changed while it was read?
+13. **A confirmed slot that has gone missing gives no warning.** Confirm 2 and remove slot-b, as a
+    disk repair might. The boot says only `booting generation 1, confirmed`, where for a damaged
+    slot it would warn. The store can't tell this from a rollback and an erasure.
+14. **A `stage` that fails may still have staged.** With 2 confirmed, fail its last sync. It exits
+    with 2, and says only "the system reported an error". But `rollback 2` is now refused, and the
+    next boot starts the new trial. Should the message say to check `status`?
+15. **A late `rollback` can withdraw the wrong profile,** as in 4. Reject 2, erase b, and stage,
+    boot and confirm good settings, which are 2 again. A `rollback 2` that was meant as a repeat,
+    which README.md calls safe, rejects the good ones.
+16. **Some refusals tell of an erasure that isn't durable.** Kill `erase b` of trial 2 just before
+    its last sync. `show 2` says that it "isn't in either slot", and `reject 2` that it "isn't on
+    trial". Neither syncs DIR, as `status` does, so a power cut might still bring the trial back.
+17. **Another program can delay a boot or make it pass over a slot, without writing one.** A write
+    lease on the superseded slot, such as a stuck file server might hold, kept a boot waiting for
+    45 seconds, since the limit of 5 is only for DIR's lock. And a tight loop of `chmod` on the last
+    confirmed slot makes it unreadable, which leads to 3. One every millisecond did no harm.
