@@ -65,7 +65,7 @@ pub proof fn reads_back(profile: Profile) {
 }
 
 // The file has a header and a body, and the checksum in the one matches all of the other.
-spec fn is_whole(contents: [u8]) -> Bool {
+pub spec fn is_whole(contents: [u8]) -> Bool {
   contents.size > 8
     and contents[..4] == "SLOT".bytes
     and contents.be32(4) == crc.crc32c(0, contents[8..])

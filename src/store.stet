@@ -303,6 +303,13 @@ fn try_to_stat(folder: Path) -> io.Stat? {
 }
 
 fn load_slot(folder: Path, side: Side) -> Slot {
+  // It takes at most 2 MB of a file into memory, unless what it has read shows that it's whole.
+  claim before io.read(path, max_bytes) {
+    max_bytes <= 2_000_000 or every contents: List<u8> {
+      if io.holds(path.display(), contents) { slot.is_whole(contents) }
+    }
+  }
+
   contents = io.read(slot_path(folder, side)) catch e {
     return if e.reason is :missing { :empty } else { :unreadable("{e}") }
   }
