@@ -8,7 +8,7 @@
 
 ## Rules that must always hold
 1. If the newer slot is half written or has used up its trial boots, the device starts with the
-   last confirmed profile.
+   last confirmed profile. That's so whatever a damaged slot holds, and however large it is.
 2. Nothing but a `rollback` overwrites the last confirmed profile, even when one trial follows
    another.
 3. The newer profile is told from the older one, even across the counter's wrap.

@@ -38,6 +38,8 @@ different profile. **Confirm the generation that the latest boot reported.**
 A profile can be any bytes, and **at most 1,048,576** of them. Given more, `stage` exits with 1 and
 changes nothing. A larger profile that's already in a slot can still be booted and confirmed. A boot
 needs up to four times the larger profile's size in memory, and one that runs out isn't counted.
+A damaged slot needs no more memory than a profile at the limit, however large it is. But each
+command may have to read it through, so one of many gigabytes slows them until you erase it.
 
 Commands take turns by locking DIR. A boot waits **at most 5 seconds** for that lock. After that it
 warns, prints the last confirmed profile and exits with 0. It writes nothing, and uses none of a
@@ -98,7 +100,9 @@ These hold for one run of a command, whatever the two files contain, and whichev
 fail. A change is *durable* once a power cut can't undo it, and to *sync* DIR makes its changes so.
 - **Reading.** A command reads each slot from the file in DIR that it's saved to, and the two have
   different paths. Only a missing file counts as empty. A file counts as damaged exactly when its
-  header or checksum is wrong, and one that was written whole reads back as the same profile.
+  header or checksum is wrong, and one that was written whole reads back as the same profile. A file
+  of over 2 MB is read whole only after its checksum has been found right. Both suppose that no
+  other program changes a large file while it's read.
 - **Writing.** A command saves at most one slot, in DIR. Only a `rollback` that names the last
   confirmed profile writes to that profile's slot. Any other write leaves it the last confirmed one,
   even if the write is torn, except that a finished `confirm` puts the trial in its place.
@@ -154,8 +158,8 @@ fail. A change is *durable* once a power cut can't undo it, and to *sync* DIR ma
 - That `erase` finds every hidden copy that a killed command left, and spares your own files in DIR.
 - That an interrupted `erase` leaves the slot as it was or empty, and never empty with a copy beside
   it.
-- That a boot needs no more memory than staging did. slow/memory.py measures that, and is run by
-  hand.
+- That a boot needs no more memory than staging did, and that a huge damaged slot costs no command
+  more than that. slow/memory.py measures those, and is run by hand.
 - That a profile of exactly 1,048,576 bytes is accepted, and that endless input is refused.
 - That new slots and folders are private, and that existing ones keep their modes. A killed
   command's hidden copy of a private slot is private too, but one of a shared slot may be shared.

@@ -1,5 +1,5 @@
 #!/usr/bin/env python3
-"""Checks that no boot needs more memory than staging its trial did.
+"""Checks that no boot needs more memory than staging did, even beside a huge damaged slot.
 
 A boot that runs out before it's counted never uses up the trial, so the device would never start
 again. This measures the real program, so run it by hand: stet build && slow/memory.py tmp/main
@@ -13,6 +13,7 @@ import tempfile
 
 KB = 1024
 SIZES = [0, 300 * KB, 1_048_576]
+DAMAGED_SIZE = 400 * KB * KB
 NOISE = 512 * KB  # Two runs of one command differ by a few hundred KB.
 
 
@@ -51,6 +52,16 @@ def measure(confirmed_size, trial_size):
         return staging, max(locked_out, *(peak_memory(f"{folder}/dev", "boot") for _ in range(3)))
 
 
+def measure_damaged(command):
+    with tempfile.TemporaryDirectory() as folder:
+        stage(folder, SIZES[-1])
+        peak_memory(f"{folder}/dev", "boot")
+        peak_memory(f"{folder}/dev", "confirm", "1")
+        staging = stage(folder, SIZES[-1])
+        os.truncate(f"{folder}/dev/slot-b", DAMAGED_SIZE)
+        return staging, peak_memory(f"{folder}/dev", *command.format(folder=folder).split())
+
+
 has_failed = False
 for confirmed_size, trial_size in itertools.product(SIZES, SIZES):
     staging, booting = measure(confirmed_size, trial_size)
@@ -60,5 +71,11 @@ for confirmed_size, trial_size in itertools.product(SIZES, SIZES):
         f"{'ok  ' if fits else 'FAIL'} {trial_size // KB} KB on trial beside {confirmed_size // KB}"
         f" KB: staged in {staging // KB} KB, booted in {booting // KB} KB"
     )
+
+for command in ["boot", "status", "show 1", "confirm 1", "stage {folder}/profile", "erase b"]:
+    staging, peak = measure_damaged(command)
+    fits = peak <= staging + NOISE
+    has_failed |= not fits
+    print(f"{'ok  ' if fits else 'FAIL'} {command.split()[0]} beside damage: {peak // KB} KB")
 
 sys.exit(has_failed)

@@ -8,10 +8,12 @@
 // pair one profile's confirmation with another's settings.
 import bytes { Bytes }
 import crc
+import io
 import ./generations { Generation }
 
 const magic = "SLOT"
 const header_size = 8
+const piece_size = 65_536
 
 pub type BootLimit = Int where it >= 1, "has to be at least 1"
 
@@ -57,6 +59,38 @@ pub fn decode(contents: [u8]) -> Slot {
   // The write was whole, so this may be the work of a later version.
   profile = bytes.try_decode<Profile>(body) else return :unreadable("its format is unknown")
   :holds(profile)
+}
+
+// This tests a file as `decode` does, but a piece at a time, so it needn't fit in memory.
+pub fn is_whole_file(path: Path) -> Bool {
+  claim never uses files except [files.read]
+  claim every contents: List<u8> {
+    if succeeds and io.holds(path.display(), contents) { result == is_whole(contents) }
+  }
+
+  file = io.open(path)
+  header = file.read_exact(0, header_size) else return false
+  if not header.starts_with(magic) { return false }
+
+  var piece = List.filled(piece_size, u8(0)), at = header_size, checksum: u32 = 0
+  loop {
+    invariant piece.size == piece_size and at >= header_size
+    invariant every contents: List<u8> {
+      if io.holds(path.display(), contents) {
+        at <= contents.size
+          and header == contents[..header_size]
+          and checksum == crc.crc32c_of(0, contents[header_size..at])
+      }
+    }
+
+    count = file.read_at(at, edit piece)
+    if count == 0 {
+      return at > header_size and header.be32(magic.size) == checksum
+    }
+
+    checksum = crc.crc32c(checksum, piece[..count])
+    at += count
+  }
 }
 
 // A slot that was written whole reads back as the same profile.

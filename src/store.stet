@@ -10,6 +10,9 @@ import ./slots { Entry, Side, Slots, WayOut }
 
 const boot_lock_wait = 5s
 
+// This has room for the largest profile that can be staged, with its header and its state.
+const max_unchecked_bytes = slots.max_staged_bytes + 1024
+
 pub fn stage(folder: Path, take settings: List<u8>, boots: BootLimit) -> Entry {
   // It succeeds only once the write that the rules chose is durable, in the folder that it read.
   claim if succeeds {
@@ -277,7 +280,7 @@ fn try_to_sync(folder: Path) -> io.Error? {
 
 fn load(folder: Path) -> Slots {
   claim was_read(folder, :a, result.at(:a)) and was_read(folder, :b, result.at(:b))
-  claim never uses files except [io.read]
+  claim never uses files except [io.read, slot.is_whole_file]
 
   Slots { a: load_slot(folder, :a), b: load_slot(folder, :b) }
 }
@@ -310,8 +313,16 @@ fn load_slot(folder: Path, side: Side) -> Slot {
     }
   }
 
-  contents = io.read(slot_path(folder, side)) catch e {
-    return if e.reason is :missing { :empty } else { :unreadable("{e}") }
+  read_slot(slot_path(folder, side)) catch e {
+    if e.reason is :missing { :empty } else { :unreadable("{e}") }
+  }
+}
+
+// A damaged file may be any size, so a large one is checked before it's taken into memory.
+fn read_slot(path: Path) -> Slot {
+  contents = io.read(path, max_unchecked_bytes) catch io.Error { reason: :too_large, .. } {
+    if not slot.is_whole_file(path) { return :damaged }
+    io.read(path)
   }
 
   slot.decode(contents)
@@ -386,14 +397,25 @@ spec fn has_synced(folder: Path, failure: io.Error?) -> Bool {
   if failure is none { io.sync(folder) returned _ } else { io.sync(folder) failed }
 }
 
-// This is what the side's own file decodes to. If that couldn't be read, the slot is unreadable,
-// unless the file is missing.
+// This is what the side's own file decodes to, or it's damaged and that file isn't whole. If the
+// file couldn't be read, the slot is unreadable, unless it's missing. Its size is never the reason.
 spec fn was_read(folder: Path, side: Side, held: Slot) -> Bool {
   (any io.read(path, _) returned contents {
     path == slot_path(folder, side) and held == slot.decode(contents)
   })
-    or (any io.read(path, _) failed e {
-      path == slot_path(folder, side)
-        and if e.reason is :missing { held is :empty } else { held is :unreadable(_) }
+    or (any slot.is_whole_file(path) returned false {
+      path == slot_path(folder, side) and held is :damaged
     })
+    or (any io.read(path, max_bytes) failed e {
+      path == slot_path(folder, side)
+        and (max_bytes == system.no_limit or e.reason is not :too_large)
+        and stands_for_failure(held, e)
+    })
+    or (any slot.is_whole_file(path) failed e {
+      path == slot_path(folder, side) and stands_for_failure(held, e)
+    })
+}
+
+spec fn stands_for_failure(held: Slot, failure: io.Error) -> Bool {
+  if failure.reason is :missing { held is :empty } else { held is :unreadable(_) }
 }

@@ -62,6 +62,13 @@ expect_boot good.conf
 expect_exit 0 "$PROGRAM" dev status
 expect_text out 'slot b: damaged'
 
+# So is one that has grown far past any profile. It's mostly a hole, and takes no room on the disk.
+expect_exit 0 "$PROGRAM" dev stage risky.conf
+truncate -s 400M dev/slot-b
+expect_boot good.conf
+expect_text err 'slot b is damaged'
+expect_exit 0 "$PROGRAM" dev stage risky.conf
+
 # One more byte is refused, and so is input that never ends.
 expect_too_large() {
   expect_exit 1 "$PROGRAM" unmade stage "$1"
