@@ -68,17 +68,19 @@ claim never uses files except [
   io.sync,
 ]
 
-// No save brings in more than 1,048,576 bytes of settings. Larger ones were already in that slot.
+// What's staged has 1 to 1,048,576 bytes. Other sizes are only saved to the slot that held them.
 claim before store.save(folder, write) {
-  write.profile.settings.size <= 1_048_576
-    or (last store.load(folder) returned found
+  1 <= write.profile.settings.size <= 1_048_576
+    or (last cli.read<Options> returned options
+      and options.command is not :stage(_, _)
+      and last store.load(folder) returned found
       and found.at(write.side) is :holds(held)
       and held.settings == write.profile.settings)
 }
 
-// A folder is made only for a profile that has been read whole, and is within that limit.
+// A folder is made only for a profile that has been read whole, and is within those limits.
 claim before io.make_folders(_, _) {
-  last io.Reader.read_all returned input and input.size <= 1_048_576
+  last io.Reader.read_all returned input and 1 <= input.size <= 1_048_576
 }
 
 // A profile is saved as confirmed only if it has been booted, and the command line asks to confirm
