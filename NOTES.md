@@ -16,7 +16,8 @@
    than the trial allows, wherever the process is killed.
 5. A profile becomes permanent only when it's confirmed, and once I'm told so, it stays permanent
    until I confirm another or roll it back.
-6. No profile over 1,048,576 bytes is ever staged, and refusing one changes nothing.
+6. No profile that's empty or over 1,048,576 bytes is ever staged, and refusing a profile changes
+   nothing.
 7. Whoever holds the lock, a tablet with a confirmed profile starts, and no trial is handed over
    uncounted.
 8. A slot that the store creates is private until its owner shares it.

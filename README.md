@@ -35,11 +35,13 @@ file error, and 3 if the work was done but its output was lost.
 A damaged or erased slot's generation may be used again, so an old number can come to name a
 different profile. **Confirm the generation that the latest boot reported.**
 
-A profile can be any bytes, and **at most 1,048,576** of them. Given more, `stage` exits with 1 and
-changes nothing. A larger profile that's already in a slot can still be booted and confirmed. A boot
-needs up to four times the larger profile's size in memory, and one that runs out isn't counted.
-A damaged slot needs no more memory than a profile at the limit, however large it is. But each
-command may have to read it through, so one of many gigabytes slows them until you erase it.
+A profile can be any bytes, and **from 1 to 1,048,576** of them. Given none or more, `stage` exits
+with 1 and changes nothing. An empty or larger profile that's already in a slot can still be booted
+and confirmed.
+
+A boot needs up to four times the larger profile's size in memory, and one that runs out isn't
+counted. A damaged slot needs no more memory than a profile at the limit, however large it is. But
+each command may have to read it through, so one of many gigabytes slows them until you erase it.
 
 Commands take turns by locking DIR. A boot waits **at most 5 seconds** for that lock. After that it
 warns, prints the last confirmed profile and exits with 0. It writes nothing, and uses none of a
@@ -106,8 +108,8 @@ fail. A change is *durable* once a power cut can't undo it, and to *sync* DIR ma
 - **Writing.** A command saves at most one slot, in DIR. Only a `rollback` that names the last
   confirmed profile writes to that profile's slot. Any other write leaves it the last confirmed one,
   even if the write is torn, except that a finished `confirm` puts the trial in its place.
-- **Size.** Settings of more than 1,048,576 bytes are never saved, except to the slot that already
-  held them, and no folder is made for them.
+- **Size.** Settings that are empty or over 1,048,576 bytes are never staged, and no folder is made
+  for them. Other commands save them only to the slot that already held them.
 - **Booting.** A boot starts a trial only if it's the newest profile, has a boot left, and has been
   durably saved with one boot fewer. Otherwise it starts the last confirmed profile, and gives up
   only if it finds none. It never starts an expired or rejected profile. It prints the settings that
@@ -160,7 +162,7 @@ fail. A change is *durable* once a power cut can't undo it, and to *sync* DIR ma
   it.
 - That a boot needs no more memory than staging did, and that a huge damaged slot costs no command
   more than that. slow/memory.py measures those, and is run by hand.
-- That a profile of exactly 1,048,576 bytes is accepted, and that endless input is refused.
+- That profiles of 1 byte and of 1,048,576 are accepted, and that endless input is refused.
 - That new slots and folders are private, and that existing ones keep their modes. A killed
   command's hidden copy of a private slot is private too, but one of a shared slot may be shared.
 - That `stage` and `erase` refuse slots that are links to one file, and that `erase` fails for a

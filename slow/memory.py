@@ -12,7 +12,7 @@ import sys
 import tempfile
 
 KB = 1024
-SIZES = [0, 300 * KB, 1_048_576]
+SIZES = [1, 300 * KB, 1_048_576]
 DAMAGED_SIZE = 400 * KB * KB
 NOISE = 512 * KB  # Two runs of one command differ by a few hundred KB.
 

@@ -214,9 +214,13 @@ fn run(options: Options) -> List<u8> {
 // This stops just past the limit, so input that never ends is refused too.
 fn read_settings(file: cli.FileOrDash) -> List<u8> {
   input = io.reader_or_stdin(file.path())
-  input.read_all(slots.max_staged_bytes) catch io.Error { reason: :too_large, .. } {
+  settings = input.read_all(slots.max_staged_bytes) catch io.Error { reason: :too_large, .. } {
     fail slots.Refusal.too_large
   }
+
+  // That's what a pipe gives when the command before it has failed.
+  if settings.is_empty() { fail slots.Refusal.empty }
+  settings
 }
 
 // Standard output is for the settings alone, so the report goes to standard error.

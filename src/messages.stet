@@ -51,6 +51,7 @@ pub fn refusal(reason: Refusal) -> Text {
   match reason {
     :unreadable(side, why) => "nothing was changed, because slot {side.name} can't be read: {why}"
     :same_file => "nothing was changed, because one slot is a link to the other"
+    :empty => "nothing was changed, because the profile is empty"
     :too_large =>
       "nothing was changed, because the profile is larger than {slots.max_staged_bytes} bytes"
     :nothing_to_boot => "there's no confirmed profile to boot"

@@ -24,6 +24,7 @@ pub data Rejection { write: Entry?, fallback: Generation }
 pub type Refusal =
   | unreadable(Side, reason: Text)
   | same_file
+  | empty
   | too_large
   | nothing_to_boot
   | not_on_trial(Generation)
