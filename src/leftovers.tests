@@ -1,13 +1,14 @@
-// Erasing what commands left behind when they were killed.
+// Reporting and erasing what commands left behind when they were killed.
 import file_details
 import sim
-import server/scenarios { main_host, power_loss, run_command, write_file }
+import server/scenarios { CommandResult, main_host, power_loss, run_command, write_file }
 import ./helpers {
   backed_out, boot, confirm, erased, names, plant_confirmed, profiles, stage, status,
 }
 import ./main
 
 const max_file_operations = 60
+const notice = "a killed command left a hidden copy of some settings, which erase clears\n"
 
 fn on_device(scene: fn()) {
   scenarios.run(main.main, autostart: false, files: [("new.conf", "password=hunter2")], () => {
@@ -123,5 +124,15 @@ test "every spelling of the folder is cleared of leftovers" with scenarios {
     _ = leave_leftover()
     expect run_command("{folder} erase b") == erased("b")
     expect names() == ["slot-a"]
+  })
+}
+
+test "status tells of a killed staging's copy, until erase clears it" with scenarios {
+  on_device(() => {
+    _ = leave_leftover()
+    slots = "slot a: generation 1, confirmed\nslot b: empty\n"
+    expect profiles("status") == CommandResult { stdout: slots + notice }
+    expect profiles("erase b") == erased("b")
+    expect status() == slots
   })
 }
