@@ -136,3 +136,19 @@ test "status tells of a killed staging's copy, until erase clears it" with scena
     expect status() == slots
   })
 }
+
+test "wherever a command was killed, status tells of any file that it left" with scenarios {
+  commands = ["stage new.conf", "boot", "confirm 2", "rollback 2", "erase b"]
+  (killed_step, operation) = (each(0..commands.size), each(1..=max_file_operations))
+  on_device(() => {
+    for command in commands[..killed_step] { expect profiles(command).exit_code == 0 }
+    if not kill_at(operation, commands[killed_step]) { return }
+    if each(true, false) { power_loss() }
+
+    before = names()
+    has_stray_file = before.any(name => name is not "slot-a" | "slot-b")
+    result = profiles("status")
+    expect result.exit_code == 0 and result.stderr == "" and names() == before
+    expect result.stdout.lines()[2..] == if has_stray_file { notice.lines() } else { [] }
+  })
+}

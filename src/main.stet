@@ -130,6 +130,17 @@ claim before io.write_stdout(output) {
     and is_done(options.command, output)
 }
 
+// `status` has tried to list the folder, and never keeps quiet about a leftover that was listed.
+claim before io.write_stdout(output) {
+  last cli.read<Options> returned options and if options.command is :status {
+    io.list_names(options.folder.path()) failed
+      or (last io.list_names(options.folder.path()) returned names
+        and (output.ends_with(
+          "a killed command left a hidden copy of some settings, which erase clears\n"
+        ) or every name in names { not store.is_leftover(name) }))
+  }
+}
+
 claim never uses Stdout except [io.write_stdout, cli.read, cli.report]
 
 spec fn is_done(command: Command, output: [u8]) -> Bool {

@@ -231,7 +231,7 @@ fn remove_leftovers(folder: Path) {
 
 // A save that's killed may leave its hidden file behind. Either slot's counts, since the same
 // settings may have been staged to both.
-fn is_leftover(name: Str) -> Bool {
+pub fn is_leftover(name: Str) -> Bool {
   claim if result { name != "slot-a" and name != "slot-b" }
 
   file_trees.is_unfinished(name) and Side.all.any(side => name.starts_with(".{file_name(side)}."))
