@@ -29,6 +29,7 @@
 12. Once `erase` tells me that a slot is empty, it stays empty until I stage again, and DIR has no
     leftover copy of it, even from a command that was killed earlier.
 13. A kill or a power cut during `erase` leaves the slot as it was, or empty.
+14. `status` never shows an empty slot and keeps quiet about a leftover in DIR.
 
 ## Other rules that a user would notice
 - A trial can be confirmed once a boot has been counted, even if that boot was then killed or fell
@@ -58,7 +59,7 @@
 - A slot that's a symbolic link to some other file can't be erased, just as it can't be saved to.
   That's a file error.
 - `erase` clears what killed commands left of both slots, since the same settings may have been
-  staged to either. `status` clears nothing, even when it shows a slot as empty.
+  staged to either. `status` tells of those in one line, however many there are, and clears none.
 - If the last confirmed slot itself is damaged or can't be read, a boot warns and uses what the
   other slot has, which may be the profile that was confirmed before it.
 - The first generation is 1, and 0 follows 4,294,967,295.

@@ -75,6 +75,9 @@ This removes the slot's file, whether it holds a trial or an expired, rejected o
 profile, or is damaged. It also removes the hidden copies that killed commands may have left in DIR.
 An erased trial is over, and **erasing the superseded profile ends the chance to roll back.**
 
+While DIR has such a copy, `status` adds a line after the two slots: `a killed command left a hidden
+copy of some settings, which erase clears`. If it can't list DIR, it warns that there may be one.
+
 **It refuses to erase the last confirmed profile,** which the tablet needs to start. To be rid of
 that one, confirm a profile that has no password, or roll back, and then erase it.
 
@@ -131,6 +134,8 @@ fail. A change is *durable* once a power cut can't undo it, and to *sync* DIR ma
   and removes nothing unless it could read both slots. It reports success only after it has durably
   removed the named slot, and each file that it took for a killed command's leftover. Telling which
   files those are is only tested. It saves nothing, and no other command removes a slot.
+- **Leftovers.** `status` tries to list DIR before it prints, and ends with its line about a hidden
+  copy if it listed a file that `erase` would take for one.
 - **Showing.** `show` prints the settings of a slot that has that generation, and saves nothing.
 - **Success.** `stage`, `confirm`, `reject` and `rollback` report success only after a durable save,
   or for a repeat, a sync of DIR.
@@ -158,6 +163,7 @@ fail. A change is *durable* once a power cut can't undo it, and to *sync* DIR ma
   confirmation, a rejection or an erasure lasts. This is tried under simulated kills, power cuts and
   disk failures, and with real kills.
 - That `erase` finds every hidden copy that a killed command left, and spares your own files in DIR.
+- That `status` mentions a hidden copy only when there is one, and warns when it can't tell.
 - That an interrupted `erase` leaves the slot as it was or empty, and never empty with a copy beside
   it.
 - That a boot needs no more memory than staging did, and that a huge damaged slot costs no command

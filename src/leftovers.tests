@@ -89,7 +89,7 @@ test "a leftover that can't be removed is a file error, and the slot stays" with
     main_host().edit_disk(disk => { disk.denied = ["dev/{leftover}"] })
     result = profiles("erase b")
     expect result.exit_code == 2 and result.stdout == ""
-    expect status() == before
+    expect status() == before + notice
   })
 }
 
@@ -100,7 +100,7 @@ test "an erase that's killed never leaves the slot empty with a copy beside it" 
     _ = leave_leftover()
     if not kill_at(operation, "erase b") { return }
     if each(true, false) { power_loss() }
-    if status().ends_with("slot b: empty\n") { expect names() == ["slot-a"] }
+    if status().contains("slot b: empty\n") { expect names() == ["slot-a"] }
   })
 }
 
@@ -114,6 +114,7 @@ test "a refusal removes nothing, and erase leaves other people's files alone" wi
     expect names() == before
     expect profiles("erase b") == erased("b")
     expect names() == (others + ["slot-a"]).sorted()
+    expect status() == "slot a: generation 1, confirmed\nslot b: empty\n"
   })
 }
 
@@ -150,5 +151,43 @@ test "wherever a command was killed, status tells of any file that it left" with
     result = profiles("status")
     expect result.exit_code == 0 and result.stderr == "" and names() == before
     expect result.stdout.lines()[2..] == if has_stray_file { notice.lines() } else { [] }
+  })
+}
+
+test "whichever file call fails, status tells of a leftover, or warns that it can't tell"
+    with scenarios {
+  call = each(0..=max_file_operations)
+  on_device(() => {
+    _ = leave_leftover()
+    main_host().edit_disk(disk => { disk.failing_calls = [call] })
+    result = profiles("status")
+    if result.stderr.contains("there may be a hidden copy of some settings") {
+      expect result.exit_code == 0
+      expect result.stdout == "slot a: generation 1, confirmed\nslot b: empty\n"
+    } else if result.exit_code == 0 {
+      expect result.stdout.ends_with(notice)
+    } else {
+      expect result.exit_code == 2 and result.stdout == "" and result.stderr.contains("\"dev/.\"")
+    }
+
+    if call == max_file_operations { expect result.stderr == "" }  // So no call was left out.
+  })
+}
+
+test "a new store that has a leftover refuses an empty profile, and is cleared" with scenarios {
+  scenarios.run(main.main, autostart: false, () => {
+    expect run_command("dev stage -").exit_code == 1 and profiles("status").exit_code == 2
+    write_file("good.conf", "wifi=guest\n")
+    write_file("blank.conf", "")
+    write_file("dev/.slot-b.afbb24ff5900af22.saving~", "SLOT half written, password=hun")
+    write_file("dev/notes.txt", "lent out on Monday\n")
+    trial = "slot a: generation 1, on trial, 0 of 3 boots used\n"
+    expect profiles("stage good.conf") == CommandResult { stdout: "staged in {trial}" }
+    expect profiles("stage blank.conf").exit_code == 1
+    expect status() == "{trial}slot b: empty\n{notice}"
+    expect profiles("erase b") == erased("b")
+    expect status() == "{trial}slot b: empty\n"
+    expect run_command("dev stage -", input: "\n")
+      == CommandResult { stdout: "staged in slot a: generation 2, on trial, 0 of 3 boots used\n" }
   })
 }

@@ -132,13 +132,14 @@ claim before io.write_stdout(output) {
 
 // `status` has tried to list the folder, and never keeps quiet about a leftover that was listed.
 claim before io.write_stdout(output) {
-  last cli.read<Options> returned options and if options.command is :status {
-    io.list_names(options.folder.path()) failed
-      or (last io.list_names(options.folder.path()) returned names
-        and (output.ends_with(
-          "a killed command left a hidden copy of some settings, which erase clears\n"
-        ) or every name in names { not store.is_leftover(name) }))
-  }
+  last cli.read<Options> returned options
+    and if options.command is :status {
+      io.list_names(options.folder.path()) failed
+        or (last io.list_names(options.folder.path()) returned names
+          and (output.ends_with(
+            "a killed command left a hidden copy of some settings, which erase clears\n"
+          ) or every name in names { not store.is_leftover(name) }))
+    }
 }
 
 claim never uses Stdout except [io.write_stdout, cli.read, cli.report]
@@ -216,7 +217,8 @@ fn run(options: Options) -> List<u8> {
     :status => {
       inspection = store.inspect(folder)
       if inspection.sync_failure is some(e) { log(messages.not_synced(e)) }
-      messages.status(inspection.found).into_bytes()
+      if inspection.leftovers is :unknown(e) { log(messages.not_listed(e)) }
+      messages.status(inspection).into_bytes()
     }
     :show(generation) => store.show(folder, generation).value
   }

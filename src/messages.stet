@@ -3,7 +3,7 @@ import io
 import ./generations { Generation }
 import ./slot { Profile }
 import ./slots { Entry, Refusal, Side, Slots }
-import ./store { Startup }
+import ./store { Inspection, Startup }
 
 pub fn staged(entry: Entry) -> Text {
   "staged in slot {entry.side.name}: {describe_profile(entry.profile)}\n"
@@ -43,8 +43,18 @@ pub fn not_synced(failure: io.Error) -> Text {
   "a power cut may undo an interrupted command, because the store couldn't be synced: {failure}"
 }
 
-pub fn status(found: Slots) -> Text {
-  Side.all.map(side => "slot {side.name}: {describe_slot(found, side)}\n").join("")
+pub fn not_listed(failure: io.Error) -> Text {
+  "there may be a hidden copy of some settings, because the store couldn't be listed: {failure}"
+}
+
+pub fn status(inspection: Inspection) -> Text {
+  var text =
+    Side.all.map(side => "slot {side.name}: {describe_slot(inspection.found, side)}\n").join("")
+  if inspection.leftovers is :present {
+    text.add("a killed command left a hidden copy of some settings, which erase clears\n")
+  }
+
+  text
 }
 
 pub fn refusal(reason: Refusal) -> Text {

@@ -242,7 +242,10 @@ fn check_not_link(path: Path) {
   if file_details.metadata(path, follow: false)?.kind is some(:link) { fail io.error(path, :link) }
 }
 
-pub data Inspection { found: Slots, sync_failure: io.Error? }
+// Whether the folder has a leftover, or else why it couldn't be listed.
+pub type Leftovers = absent | present | unknown(io.Error)
+
+pub data Inspection { found: Slots, leftovers: Leftovers, sync_failure: io.Error? }
 
 pub fn inspect(folder: Path) -> Inspection {
   claim if succeeds { last load(folder) returned found and found == result.found }
@@ -250,7 +253,13 @@ pub fn inspect(folder: Path) -> Inspection {
   claim save never called
 
   _lock = io.lock(lock_path(folder), shared: true)
-  Inspection { found: load(folder), sync_failure: try_to_sync(folder) }
+  found = load(folder)
+  Inspection { found, leftovers: look_for_leftovers(folder), sync_failure: try_to_sync(folder) }
+}
+
+fn look_for_leftovers(folder: Path) -> Leftovers {
+  names = io.list_names(folder) catch e { return :unknown(e) }
+  if names.any(name => is_leftover(name)) { :present } else { :absent }
 }
 
 // This says nothing of the profile's state, so unlike `inspect`, it has nothing to make durable.
