@@ -260,6 +260,15 @@ fn main() -> u8 {
   // Apart from a request for help, it exits with 0 exactly when its output was written.
   claim if cli.read<Options> returned _ { (result == 0) == (io.write_stdout returned _) }
 
+  // Boots aside, a command that has tried to change a slot either goes on to print, or says that it
+  // may have changed it.
+  claim if result != 0 {
+    store.boot called
+      or not store.has_tried_to_change_a_slot()
+      or io.write_stdout called
+      or log("the change may have been made, so check status") called
+  }
+
   // A boot that has chosen a profile goes on to print it.
   claim after store.boot(_) returned startup { startup.chosen is none or io.write_stdout called }
 

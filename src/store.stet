@@ -389,6 +389,10 @@ pub proof fn sides_are_apart(folder: Path) {
 
 spec fn has_disk_failed() -> Bool { io.lock failed or io.sync failed or save failed }
 
+pub spec fn has_tried_to_change_a_slot() -> Bool {
+  save called or remove(_, "slot-a") called or remove(_, "slot-b") called
+}
+
 // Each leftover in the folder's latest listing has been removed.
 spec fn has_no_leftovers(folder: Path) -> Bool {
   last io.list_names(folder) returned names and every name in names {

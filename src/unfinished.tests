@@ -1,6 +1,6 @@
 // A command that fails, but may have done its work.
 import server/scenarios { CommandResult, main_host }
-import ./helpers { boot, plant_confirmed, profiles }
+import ./helpers { boot, plant_confirmed, profiles, slot_files }
 import ./main
 
 const hint = "profiles: the change may have been made, so check status\n"
@@ -21,6 +21,43 @@ test "a staging whose last sync fails says that it may have staged" with scenari
     expect result == CommandResult {
       exit_code: 2,
       stderr: "profiles: \"dev/slot-b\": the system reported an error\n{hint}",
+    }
+  })
+}
+
+const max_calls = 80
+
+// Passes the scene each command that changes a slot, once the store is ready for it.
+fn with_each_change(scene: fn(Str)) {
+  (steps_before, command) = each(
+    (0, "stage new.conf"),
+    (2, "confirm 2"),
+    (2, "reject 2"),
+    (3, "rollback 2"),
+    (2, "erase b"),
+  )
+  on_device(() => {
+    for step in ["stage new.conf", "boot", "confirm 2"][..steps_before] {
+      expect profiles(step).exit_code == 0
+    }
+
+    scene(command)
+  })
+}
+
+test "whichever file call fails, a command that has changed a slot never hides it" with scenarios {
+  call = each(0..=max_calls)
+  with_each_change(command => {
+    before = slot_files()
+    main_host().edit_disk(disk => { disk.failing_calls = [call] })
+    result = profiles(command)
+    calls_left = main_host().edit_disk(disk => replace(edit disk.failing_calls, []))
+    if call == max_calls { expect not calls_left.is_empty() }  // So no call was left out.
+
+    if result.stderr.ends_with(hint) {
+      expect result.exit_code == 2 and result.stdout == ""
+    } else {
+      expect (slot_files() != before) == (result.exit_code == 0)
     }
   })
 }
