@@ -45,6 +45,9 @@
   and go on.
 - So it is by a refusal that tells of it: `confirm` of a rejected profile, or `reject` or `erase` of
   the last confirmed one. If the disk can't sync, those exit with 2 instead.
+- A repeated `confirm`, `reject` or `rollback` whose sync fails says that the change may have been
+  made, as the first run would. An `erase` that fails on a leftover doesn't, since it hasn't touched
+  the slot, and nor does a refusal whose sync fails.
 - A boot that had already read the slots when its profile was rejected or erased still starts that
   profile.
 - A reason's control characters are Unicode's: U+0000 to U+001F, and U+007F to U+009F. A reason may

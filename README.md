@@ -30,7 +30,9 @@ starts with the last confirmed profile.
 | `DIR show GENERATION` | Prints that profile's settings, byte for byte, whatever its state. It isn't a boot, and changes nothing. |
 
 The exit code is 1 for a refusal, such as having nothing to boot, 2 for a wrong command line or a
-file error, and 3 if the work was done but its output was lost.
+file error, and 3 if the work was done but its output was lost. **A command that exits with 2 may
+have done its work.** If it failed while saving or removing a slot, or making that durable, it also
+says `the change may have been made, so check status`.
 
 A damaged or erased slot's generation may be used again, so an old number can come to name a
 different profile. **Confirm the generation that the latest boot reported.**
@@ -139,6 +141,9 @@ fail. A change is *durable* once a power cut can't undo it, and to *sync* DIR ma
 - **Showing.** `show` prints the settings of a slot that has that generation, and saves nothing.
 - **Success.** `stage`, `confirm`, `reject` and `rollback` report success only after a durable save,
   or for a repeat, a sync of DIR.
+- **Failure.** If one of those, or `erase`, has tried to save or remove a slot and doesn't go on to
+  report success, it says that the change may have been made. That refusals and earlier failures
+  don't say so is only tested.
 - **After a kill.** A killed command's work may not be durable yet. So `stage` and `erase` sync DIR
   before they change a slot, and `confirm` before it refuses a profile as rejected. `status`, and a
   boot with no trial, try to sync it before they report.

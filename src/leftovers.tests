@@ -89,6 +89,7 @@ test "a leftover that can't be removed is a file error, and the slot stays" with
     main_host().edit_disk(disk => { disk.denied = ["dev/{leftover}"] })
     result = profiles("erase b")
     expect result.exit_code == 2 and result.stdout == ""
+    expect not result.stderr.contains("the change may have been made")
     expect status() == before + notice
   })
 }

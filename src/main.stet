@@ -280,6 +280,10 @@ fn main() -> u8 {
     return match e {
       slots.Refusal(reason) => report_error(1, messages.refusal(reason))
       io.Error(reason) => report_error(2, "{reason}")
+      store.Unfinished(unfinished) => {
+        log("{unfinished.cause}")
+        report_error(2, messages.may_have_changed)
+      }
     }
   }
 

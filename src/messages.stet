@@ -5,6 +5,8 @@ import ./slot { Profile }
 import ./slots { Entry, Refusal, Side, Slots }
 import ./store { Inspection, Startup }
 
+pub const may_have_changed = "the change may have been made, so check status"
+
 pub fn staged(entry: Entry) -> Text {
   "staged in slot {entry.side.name}: {describe_profile(entry.profile)}\n"
 }

@@ -67,7 +67,10 @@ test "a larger profile that's already in a slot boots, confirms and is fallen ba
 test "a slot that's too large for the disk is a file error, and not this refusal" with scenarios {
   scenarios.run(main.main, autostart: false, () => {
     main_host().edit_disk(disk => { disk.max_file_size = 10 })
-    expect stage_from(:standard_input, "small")
-      == CommandResult { exit_code: 2, stderr: "profiles: \"dev/slot-a\": it's too large\n" }
+    expect stage_from(:standard_input, "small") == CommandResult {
+      exit_code: 2,
+      stderr: "profiles: \"dev/slot-a\": it's too large\n"
+        + "profiles: the change may have been made, so check status\n",
+    }
   })
 }

@@ -13,6 +13,9 @@ const boot_lock_wait = 5s
 // This has room for the largest profile that can be staged, with its header and its state.
 const max_unchecked_bytes = slots.max_staged_bytes + 1024
 
+// A slot couldn't be saved or removed, or that couldn't be made durable. It may still have changed.
+pub data Unfinished { cause: io.Error }
+
 pub fn stage(folder: Path, take settings: List<u8>, boots: BootLimit) -> Entry {
   // It succeeds only once the write that the rules chose is durable, in the folder that it read.
   claim if succeeds {
@@ -113,7 +116,10 @@ pub fn boot(folder: Path) -> Startup {
   write = found.record_boot()
     else return Startup { found, chosen: fallback, sync_failure: try_to_sync(folder) }
 
-  save(folder, write) catch e { return Startup { found, chosen: fallback, write_failure: e } }
+  save(folder, write) catch e {
+    return Startup { found, chosen: fallback, write_failure: e.cause }
+  }
+
   Startup { found, chosen: if write.profile.state is :trial(_) { write } else { fallback } }
 }
 
@@ -146,11 +152,7 @@ pub fn confirm(folder: Path, generation: Generation) {
     fail slots.Refusal.rejected(generation)
   }
 
-  if change is some(write) {
-    save(folder, write)
-  } else {
-    io.sync(folder)  // The run that confirmed it may have been killed before its own sync.
-  }
+  if change is some(write) { save(folder, write) } else { finish_earlier_save(folder) }
 }
 
 // Returns the generation that the next boot starts. It's safe to repeat after a kill or a failure.
@@ -183,13 +185,14 @@ pub fn back_out(
     fail slots.Refusal.confirmed(generation)
   }
 
-  if rejection.write is some(write) {
-    save(folder, write)
-  } else {
-    io.sync(folder)  // The run that rejected it may have been killed before its own sync.
-  }
+  if rejection.write is some(write) { save(folder, write) } else { finish_earlier_save(folder) }
 
   rejection.fallback
+}
+
+// A repeat has nothing to save, but the run that did may have been killed before its own sync.
+fn finish_earlier_save(folder: Path) {
+  io.sync(folder) catch cause { fail Unfinished { cause } }
 }
 
 // It's safe to repeat this after a kill or a failure.
@@ -218,7 +221,7 @@ pub fn erase(folder: Path, side: Side) {
 
   // The slot goes last, so that a run that's killed never leaves it empty with a copy beside it.
   remove_leftovers(folder)
-  remove(folder, file_name(side))
+  remove(folder, file_name(side)) catch cause { fail Unfinished { cause } }
 }
 
 // The caller has the lock, so no save is under way. `file_changes.remove_temps` wouldn't do, since
@@ -347,7 +350,8 @@ fn save(folder: Path, write: Entry) {
   claim if succeeds { io.save returned _ } else { io.save failed }
   claim never uses files except [io.save]
 
-  io.save(slot_path(folder, write.side), slot.encode(write.profile))
+  path = slot_path(folder, write.side)
+  io.save(path, slot.encode(write.profile)) catch cause { fail Unfinished { cause } }
 }
 
 fn remove(folder: Path, name: Str) {

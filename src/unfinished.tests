@@ -4,6 +4,7 @@ import ./helpers { boot, plant_confirmed, profiles, slot_files }
 import ./main
 
 const hint = "profiles: the change may have been made, so check status\n"
+const sync_failure = "profiles: \"dev\": the system reported an error\n"
 
 fn on_device(scene: fn()) {
   scenarios.run(main.main, autostart: false, files: [("new.conf", "new")], () => {
@@ -59,5 +60,25 @@ test "whichever file call fails, a command that has changed a slot never hides i
     } else {
       expect (slot_files() != before) == (result.exit_code == 0)
     }
+  })
+}
+
+test "a repeat that can't make the change durable says so too" with scenarios {
+  on_device(() => {
+    plant_confirmed("slot-b", 2, "better")
+    command = each("confirm 2", "rollback 2")
+    expect profiles(command).exit_code == 0
+    main_host().edit_disk(disk => { disk.syncs_before_failure = 0 })
+    expect profiles(command) == CommandResult { exit_code: 2, stderr: "{sync_failure}{hint}" }
+  })
+}
+
+test "a failure before any change, or while refusing, doesn't say that one may have been made"
+    with scenarios {
+  on_device(() => {
+    main_host().edit_disk(disk => { disk.syncs_before_failure = 0 })
+    result =
+      profiles(each("stage missing.conf", "stage new.conf", "erase b", "erase a", "reject 1"))
+    expect result.exit_code == 2 and not result.stderr.contains(hint)
   })
 }
