@@ -1,0 +1,43 @@
+// Another program changes FILE while `stage` reads it.
+import io
+import sim
+import server/scenarios { CommandResult, main_host, write_file }
+import ./helpers { plant_confirmed, profiles, refused }
+import ./main
+
+const changed = "nothing was changed, because the profile changed while it was read"
+const size = 100_000
+const max_file_operations = 60
+
+fn on_device(scene: fn()) {
+  scenarios.run(main.main, autostart: false, () => {
+    plant_confirmed("slot-a", 1, "good")
+    write_file("new.conf", "o".repeat(size))
+    scene()
+  })
+}
+
+// Stages new.conf, and makes the change just before one of that command's file operations.
+fn stage_during(operation: Int, change: concurrent fn()) -> CommandResult {
+  (result, _) =
+    sim.pause_at_file_operation(operation, 1m, () => profiles("stage new.conf"), _ => change())
+  result
+}
+
+fn rewrite_in_place(new_size: Int) {
+  main_host().run_function(() => {
+    file = io.open_to_write("new.conf")
+    file.write_at(0, "n".repeat(new_size))
+    file.resize(new_size)
+  })
+}
+
+test "a file that's rewritten between two reads isn't staged as a mixture" with scenarios {
+  operation = each(1..=max_file_operations)
+  on_device(() => {
+    result = stage_during(operation, () => rewrite_in_place(size))
+    staged = profiles("show 2").stdout
+    expect not (staged.has('o') and staged.has('n'))
+    if result.exit_code != 0 { expect result == refused(changed) }
+  })
+}
