@@ -2,7 +2,7 @@
 import io
 import sim
 import server/scenarios { CommandResult, main_host, write_file }
-import ./helpers { plant_confirmed, profiles, refused }
+import ./helpers { plant_confirmed, profiles, refused, slot_files }
 import ./main
 
 const changed = "nothing was changed, because the profile changed while it was read"
@@ -39,5 +39,21 @@ test "a file that's rewritten between two reads isn't staged as a mixture" with 
     staged = profiles("show 2").stdout
     expect not (staged.has('o') and staged.has('n'))
     if result.exit_code != 0 { expect result == refused(changed) }
+  })
+}
+
+test "however and whenever a file is rewritten, it's staged as it was or is, or else refused"
+    with scenarios {
+  (new_size, operation) =
+    (each(1, size - 1, size, size + 1, 1_048_576), each(1..=max_file_operations))
+  on_device(() => {
+    before = slot_files()
+    result = stage_during(operation, () => rewrite_in_place(new_size))
+    if result.exit_code == 0 {
+      staged = profiles("show 2").stdout
+      expect staged == "o".repeat(size) or staged == "n".repeat(new_size)
+    } else {
+      expect result == refused(changed) and slot_files() == before
+    }
   })
 }
