@@ -37,6 +37,8 @@
   that can't lock the store, or can't read or write the trial's slot, doesn't do.
 - A new device has nothing to fall back to. If its first profile isn't confirmed in time, a boot
   fails until another is staged.
+- A FILE that changes while it's read is refused for that, even if it also looked empty or too
+  large. One that's replaced by a rename meanwhile is staged as it was when it was opened.
 - Only staging raises the generation.
 - A boot that can't write, as on a full disk, skips the trial and starts the last confirmed profile.
   It warns, and exits with 0. So does a boot whose lock fails, where other commands exit with 2.

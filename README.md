@@ -41,6 +41,11 @@ A profile can be any bytes, and **from 1 to 1,048,576** of them. Given none or m
 with 1 and changes nothing. An empty or larger profile that's already in a slot can still be booted
 and confirmed.
 
+If FILE is a regular file whose size or modification time changes while it's read, `stage` exits
+with 1 and changes nothing. It can't notice a writer that has paused, or a rewrite of the same size
+within one tick of the disk's clock, so **finish a file before staging it.** Pipes and standard
+input aren't checked.
+
 A boot needs up to four times the larger profile's size in memory, and one that runs out isn't
 counted. A damaged slot needs no more memory than a profile at the limit, however large it is. But
 each command may have to read it through, so one of many gigabytes slows them until you erase it.
@@ -174,6 +179,7 @@ fail. A change is *durable* once a power cut can't undo it, and to *sync* DIR ma
 - That a boot needs no more memory than staging did, and that a huge damaged slot costs no command
   more than that. slow/memory.py measures those, and is run by hand.
 - That profiles of 1 byte and of 1,048,576 are accepted, and that endless input is refused.
+- That `stage` refuses a FILE that changes while it's read.
 - That new slots and folders are private, and that existing ones keep their modes. A killed
   command's hidden copy of a private slot is private too, but one of a shared slot may be shared.
 - That `stage` and `erase` refuse slots that are links to one file, and that `erase` fails for a

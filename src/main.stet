@@ -226,14 +226,34 @@ fn run(options: Options) -> List<u8> {
 
 // This stops just past the limit, so input that never ends is refused too.
 fn read_settings(file: cli.FileOrDash) -> List<u8> {
-  input = io.reader_or_stdin(file.path())
-  settings = input.read_all(slots.max_staged_bytes) catch io.Error { reason: :too_large, .. } {
+  settings = read_input(file, slots.max_staged_bytes) catch io.Error { reason: :too_large, .. } {
     fail slots.Refusal.too_large
   }
 
   // That's what a pipe gives when the command before it has failed.
   if settings.is_empty() { fail slots.Refusal.empty }
   settings
+}
+
+fn read_input(source: cli.FileOrDash, max_bytes: Size) -> List<u8> {
+  path = source.path() else return io.stdin().read_all(max_bytes)
+  file = io.open(path)
+  before = file.stat()
+  if before.kind is not :file { return file.reader().read_all(max_bytes) }
+
+  // A change can also be what fails the read, which gives `busy` if the file has become shorter.
+  contents = file.reader().read_all(max_bytes) catch e {
+    if e.reason is :busy or has_changed(file, before) { fail slots.Refusal.changed }
+    fail e
+  }
+
+  if has_changed(file, before) { fail slots.Refusal.changed }
+  contents
+}
+
+fn has_changed(file: io.File, before: io.Stat) -> Bool {
+  now = file.stat()
+  now.size != before.size or now.modified != before.modified
 }
 
 // Standard output is for the settings alone, so the report goes to standard error.

@@ -66,6 +66,7 @@ pub fn refusal(reason: Refusal) -> Text {
     :empty => "nothing was changed, because the profile is empty"
     :too_large =>
       "nothing was changed, because the profile is larger than {slots.max_staged_bytes} bytes"
+    :changed => "nothing was changed, because the profile changed while it was read"
     :nothing_to_boot => "there's no confirmed profile to boot"
     :not_on_trial(generation) => "generation {generation} isn't on trial"
     :never_booted(generation) => "generation {generation} hasn't been booted yet"

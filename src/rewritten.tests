@@ -13,6 +13,7 @@ fn on_device(scene: fn()) {
   scenarios.run(main.main, autostart: false, () => {
     plant_confirmed("slot-a", 1, "good")
     write_file("new.conf", "o".repeat(size))
+    sim.sleep(1s)  // A rewrite within one tick of the disk's clock would keep the file's time.
     scene()
   })
 }
@@ -55,5 +56,14 @@ test "however and whenever a file is rewritten, it's staged as it was or is, or 
     } else {
       expect result == refused(changed) and slot_files() == before
     }
+  })
+}
+
+test "a file that's replaced by a rename is staged whole" with scenarios {
+  operation = each(1..=max_file_operations)
+  on_device(() => {
+    result = stage_during(operation, () => main_host().run_function(() => io.save("new.conf", "n")))
+    expect result.exit_code == 0
+    expect profiles("show 2").stdout == "n" or profiles("show 2").stdout == "o".repeat(size)
   })
 }

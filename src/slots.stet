@@ -26,6 +26,7 @@ pub type Refusal =
   | same_file
   | empty
   | too_large
+  | changed
   | nothing_to_boot
   | not_on_trial(Generation)
   | never_booted(Generation)

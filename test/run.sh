@@ -69,6 +69,13 @@ expect_boot good.conf
 expect_text err 'slot b is damaged'
 expect_exit 0 "$PROGRAM" dev stage risky.conf
 
+# A named pipe is read to its end, though each write changes its modification time.
+mkfifo slow.conf
+{ printf wifi; sleep 0.2; printf '=on\n'; } > slow.conf &
+expect_exit 0 "$PROGRAM" piped stage slow.conf
+expect_exit 0 "$PROGRAM" piped show 1
+cmp good.conf out
+
 # One more byte is refused, and so is input that never ends.
 expect_too_large() {
   expect_exit 1 "$PROGRAM" unmade stage "$1"
