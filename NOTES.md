@@ -1,16 +1,13 @@
 # Notes
 
 ## Open questions about the spec
-- Should `erase` be able to clear the last confirmed profile? Its ticket says that it "empties that
-  slot", and makes no exception. But it doesn't name rules 2, 5 and 11, and a tablet without that
-  profile may not start. So `erase` refuses that slot, and exits with 1. To be rid of the profile,
-  confirm another or roll it back, and then erase it.
+None.
 
 ## Rules that must always hold
 1. If the newer slot is half written or has used up its trial boots, the device starts with the
    last confirmed profile. That's so whatever a damaged slot holds, and however large it is.
 2. Nothing but a `rollback` overwrites the last confirmed profile, even when one trial follows
-   another.
+   another, and `erase` refuses it.
 3. The newer profile is told from the older one, even across the counter's wrap.
 4. A trial's settings are handed over only after that boot is counted on disk, and never more often
    than the trial allows, wherever the process is killed.
@@ -61,8 +58,9 @@
   generation that it holds "isn't in either slot".
 - To a release from before `reject`, a rejected slot is in an unknown format.
 - If one slot is a link to the other, `stage` and `erase` refuse until the link is removed.
-- A slot that's a symbolic link to some other file can't be erased, just as it can't be saved to.
-  That's a file error.
+- A slot that's a symbolic link to some other file in DIR can't be erased, just as it can't be saved
+  to. That's a file error.
+- A slot that's a symbolic link out of DIR can't be read, so `erase` refuses, and exits with 1.
 - `erase` clears what killed commands left of both slots, since the same settings may have been
   staged to either. `status` tells of those in one line, however many there are, and clears none.
 - If the last confirmed slot itself is damaged or can't be read, a boot warns and uses what the

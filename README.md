@@ -183,7 +183,7 @@ fail. A change is *durable* once a power cut can't undo it, and to *sync* DIR ma
 - That new slots and folders are private, and that existing ones keep their modes. A killed
   command's hidden copy of a private slot is private too, but one of a shared slot may be shared.
 - That `stage` and `erase` refuse slots that are links to one file, and that `erase` fails for a
-  slot that's a symbolic link to another file.
+  slot that's a symbolic link to another file, in DIR or out of it.
 - That commands which run at the same time take turns, and that a boot stops waiting in time.
 - That a boot without the lock finds the last confirmed profile while others change the slots. It
   reads them again if slot b changed meanwhile, or if it found nothing confirmed and DIR changed.

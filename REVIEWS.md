@@ -96,3 +96,7 @@ fault, or a number that's used again, and the documents allow it or don't rule i
     lease on the superseded slot, such as a stuck file server might hold, kept a boot waiting for
     45 seconds, since the limit of 5 is only for DIR's lock. And a tight loop of `chmod` on the last
     confirmed slot makes it unreadable, which leads to 3. One every millisecond did no harm.
+
+## What the owner decided
+Gaps 1, 6, 9, 12 and 14 have been mended. `erase` goes on refusing the last confirmed profile (2),
+and NOTES.md records how a link out of DIR is treated (10). The others stay as they are.

@@ -187,6 +187,20 @@ test "a slot that's a link isn't called empty while its settings are still there
   })
 }
 
+test "a slot that's a link out of the folder can't be read, so it isn't erased" with scenarios {
+  with_trial(() => {
+    main_host().run_function(() => {
+      io.rename("dev/slot-b", "moved")
+      file_details.make_symlink("../moved", "dev/slot-b")
+    })
+
+    result = profiles("erase b")
+    expect result.exit_code == 1 and result.stdout == ""
+    expect result.stderr.contains("nothing was changed, because slot b can't be read")
+    expect names() == ["slot-a", "slot-b"]
+  })
+}
+
 test "any slot but a or b is a wrong command line" with scenarios {
   with_trial(() => {
     before = slot_files()
