@@ -113,8 +113,8 @@ fail. A change is *durable* once a power cut can't undo it, and to *sync* DIR ma
 - **Reading.** A command reads each slot from the file in DIR that it's saved to, and the two have
   different paths. Only a missing file counts as empty. A file counts as damaged exactly when its
   header or checksum is wrong, and one that was written whole reads back as the same profile. A file
-  of over 2 MB is read whole only after its checksum has been found right. Both suppose that no
-  other program changes a large file while it's read.
+  of over 2 MB is taken into memory only after its checksum has been found right. For a file over
+  the size limit, all this supposes that it doesn't change while it's read.
 - **Writing.** A command saves at most one slot, in DIR. Only a `rollback` that names the last
   confirmed profile writes to that profile's slot. Any other write leaves it the last confirmed one,
   even if the write is torn, except that a finished `confirm` puts the trial in its place.
@@ -156,8 +156,9 @@ fail. A change is *durable* once a power cut can't undo it, and to *sync* DIR ma
 ## Where the proofs stop
 - They show which reads, saves, removals, syncs and locks a command asks for, and trust the library
   and the disk to carry those out.
-- They cover the settings that are printed, but no other text. **What `status` says of each slot,
-  and the generation that `stage` or a boot reports, are only tested.**
+- They cover the settings that are printed, and the lines about a hidden copy and a change that may
+  have been made, but no other text. **What `status` says of each slot, and the generation that
+  `stage` or a boot reports, are only tested.**
 - They show that a lock is taken before the slots are read, but not that it's the right one or is
   still held. A boot whose lock fails reads them anyway, and saves nothing. Nothing keeps out
   another program that changes DIR.
