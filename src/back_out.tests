@@ -1,31 +1,20 @@
 // Backing out of a profile.
 import system
 import server/scenarios { CommandResult, main_host, run_command, set_disk_fault, write_file }
+import ./devices { on_new_device, with_confirmed, with_trial }
 import ./helpers {
   backed_out, boot, booted, confirm, expect_refusal, plant, plant_confirmed, profiles, refused,
   slot_files, stage, status,
 }
-import ./main
 import ./slot { State, Trial }
 import ./slots { WayOut }
 
 const no_fallback = "nothing was changed, because there's no confirmed profile to fall back to"
 const on_trial = State.trial(Trial { boots_used: 1, boots_allowed: 2 })
 
-fn on_device(scene: fn()) { scenarios.run(main.main, autostart: false, scene) }
-
-fn with_trial(scene: fn()) {
-  on_device(() => {
-    plant_confirmed("slot-a", 1, "good")
-    stage("dark", boots: 2)
-    scene()
-  })
-}
-
-// Generation 2 is in the state that this command is for.
+// Generation 1 is confirmed, and slot b has generation 2, in the state that this command is for.
 fn ready_to(way: WayOut, scene: fn()) {
-  on_device(() => {
-    plant_confirmed("slot-a", 1, "good")
+  with_confirmed(() => {
     plant("slot-b", 2, if way is :reject { on_trial } else { :confirmed }, "dark")
     scene()
   })
@@ -33,7 +22,7 @@ fn ready_to(way: WayOut, scene: fn()) {
 
 test "a dark screen is called off before its five boots, and the good profile stays"
     with scenarios {
-  on_device(() => {
+  on_new_device(() => {
     write_file("good.conf", "brightness=60\n")
     expect profiles("stage good.conf")
       == CommandResult { stdout: "staged in slot a: generation 1, on trial, 0 of 3 boots used\n" }
@@ -50,26 +39,26 @@ test "a dark screen is called off before its five boots, and the good profile st
 }
 
 test "a trial is rejected whether it's unbooted, running, used up or expired" with scenarios {
-  with_trial(() => {
+  with_trial(boots: 2, () => {
     for _ in 0..each(0..=3) { _ = boot() }
     (kept, _) = slot_files()
     expect profiles("reject 2") == backed_out(2, fallback: 1)
     expect slot_files().0 == kept
     expect status() == "slot a: generation 1, confirmed\nslot b: generation 2, rejected\n"
-    expect profiles("show 2").stdout == "dark"
+    expect profiles("show 2").stdout == "risky"
     expect boot() == "good"
   })
 }
 
 test "reject refuses any generation but the newest trial's" with scenarios {
-  with_trial(() => {
+  with_trial(boots: 2, () => {
     expect_refusal(
       "reject 1",
       "generation 1 is the last confirmed profile, so use rollback to withdraw it",
     )
 
     expect_refusal("reject 3", "generation 3 isn't on trial")
-    expect boot() == "dark"
+    expect boot() == "risky"
     confirm(2)
     expect_refusal("reject 1", "generation 1 isn't on trial")
 
@@ -80,8 +69,7 @@ test "reject refuses any generation but the newest trial's" with scenarios {
 }
 
 test "a rollback returns to the superseded profile, with no trial" with scenarios {
-  on_device(() => {
-    plant_confirmed("slot-a", 1, "good")
+  with_confirmed(() => {
     plant_confirmed("slot-b", 2, "typo")
     (kept, _) = slot_files()
     expect profiles("rollback 2 --reason 'wrong password'") == backed_out(2, fallback: 1)
@@ -98,8 +86,8 @@ test "a rollback returns to the superseded profile, with no trial" with scenario
 }
 
 test "rollback refuses any generation but the last confirmed profile's" with scenarios {
-  with_trial(() => {
-    expect boot() == "dark"
+  with_trial(boots: 2, () => {
+    expect boot() == "risky"
     expect_refusal("rollback 2", "generation 2 isn't the last confirmed profile")
     confirm(2)
     expect_refusal("rollback 1", "generation 1 isn't the last confirmed profile")
@@ -108,8 +96,7 @@ test "rollback refuses any generation but the last confirmed profile's" with sce
 }
 
 test "staging ends the chance to roll back, even if that trial is rejected" with scenarios {
-  on_device(() => {
-    plant_confirmed("slot-a", 1, "good")
+  with_confirmed(() => {
     plant_confirmed("slot-b", 2, "typo")
     stage("dark", boots: 1)
     expect_refusal("rollback 2", no_fallback)
@@ -128,7 +115,7 @@ test "backing out needs a whole, older, confirmed profile in the other slot" wit
   )
 
   (named, other) = each(("slot-a", "slot-b"), ("slot-b", "slot-a"))
-  on_device(() => {
+  on_new_device(() => {
     plant(named, 0, state, "dark")
     expect_refusal("{command} 0", no_fallback)
     write_file("dev/{other}", "SLOT, half written")
@@ -167,7 +154,7 @@ test "a repeat prints the same line, and keeps the first reason or the lack of o
 
 test "a reason is kept as it was typed" with scenarios {
   reason = each("x", " ", "-dark", "--help", "x".repeat(200), "é".repeat(100), "\u{a0}\u{2028}")
-  with_trial(() => {
+  with_trial(boots: 2, () => {
     expect profiles("reject 2 --reason '{reason}'") == backed_out(2, fallback: 1)
     expect status().ends_with("generation 2, rejected: {reason}\n")
   })

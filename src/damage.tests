@@ -1,19 +1,8 @@
 // The slot of the last confirmed profile is itself damaged, or can't be read.
 import crc
 import server/scenarios { CommandResult, main_host, read_file_bytes, write_file }
-import ./helpers {
-  boot, booted, confirm, plant_confirmed, profiles, refused, slot_files, stage, status,
-}
-import ./main
-
-// Slot b has the last confirmed profile, generation 2, and slot a has the one before it.
-fn after_two_confirmations(scene: fn()) {
-  scenarios.run(main.main, autostart: false, files: [("new.conf", "new")], () => {
-    plant_confirmed("slot-a", 1, "older")
-    plant_confirmed("slot-b", 2, "good")
-    scene()
-  })
-}
+import ./devices { with_two_confirmed }
+import ./helpers { boot, booted, confirm, profiles, refused, slot_files, stage, status }
 
 fn damage(name: Str) {
   var contents = read_file_bytes("dev/{name}") else panic("the slot has been written")
@@ -22,7 +11,7 @@ fn damage(name: Str) {
 }
 
 test "a damaged confirmed slot gives way to the profile before it" with scenarios {
-  after_two_confirmations(() => {
+  with_two_confirmed(() => {
     damage("slot-b")
     before = slot_files()
     expect profiles("boot")
@@ -34,7 +23,7 @@ test "a damaged confirmed slot gives way to the profile before it" with scenario
 }
 
 test "staging replaces the damaged slot, and spares the profile that's left" with scenarios {
-  after_two_confirmations(() => {
+  with_two_confirmed(() => {
     damage("slot-b")
     expect profiles("stage new.conf --boots 1")
       == CommandResult { stdout: "staged in slot b: generation 2, on trial, 0 of 1 boots used\n" }
@@ -43,7 +32,7 @@ test "staging replaces the damaged slot, and spares the profile that's left" wit
 }
 
 test "a trial beside a damaged confirmed slot gets its boots, and no more" with scenarios {
-  after_two_confirmations(() => {
+  with_two_confirmed(() => {
     stage("risky", boots: 1)
     damage("slot-b")
     expect profiles("boot")
@@ -57,7 +46,7 @@ test "a trial beside a damaged confirmed slot gets its boots, and no more" with 
 }
 
 test "a trial beside a damaged confirmed slot can be confirmed" with scenarios {
-  after_two_confirmations(() => {
+  with_two_confirmed(() => {
     stage("better", boots: 1)
     damage("slot-b")
     expect boot() == "better"
@@ -68,7 +57,7 @@ test "a trial beside a damaged confirmed slot can be confirmed" with scenarios {
 }
 
 test "with both slots damaged, nothing boots until a profile is staged" with scenarios {
-  after_two_confirmations(() => {
+  with_two_confirmed(() => {
     damage("slot-a")
     damage("slot-b")
     result = profiles("boot")
@@ -80,7 +69,7 @@ test "with both slots damaged, nothing boots until a profile is staged" with sce
 }
 
 test "a confirmed slot that can't be read is passed over, and is there later" with scenarios {
-  after_two_confirmations(() => {
+  with_two_confirmed(() => {
     main_host().edit_disk(disk => { disk.denied = ["dev/slot-b"] })
     expect profiles("boot") == booted("older", [
       "slot b can't be read: \"dev/slot-b\": access is denied",
@@ -93,7 +82,7 @@ test "a confirmed slot that can't be read is passed over, and is there later" wi
 }
 
 test "a slot in an unknown format is never overwritten or superseded" with scenarios {
-  after_two_confirmations(() => {
+  with_two_confirmed(() => {
     stage("risky", boots: 1)
     body = "from the future"
     write_file("dev/slot-b", concat(["SLOT", crc.crc32c(0, body).be_bytes(), body]))

@@ -1,18 +1,15 @@
 // A profile with no bytes.
 import server/scenarios { main_host, run_command, write_file }
+import ./devices { on_new_device, with_two_confirmed }
 import ./helpers {
-  backed_out, boot, booted, confirm, expect_refusal, plant, plant_confirmed, profiles, refused,
-  stage,
+  backed_out, boot, booted, confirm, expect_refusal, plant, profiles, refused, stage,
 }
-import ./main
 import ./slot { Trial }
 
 const empty = "nothing was changed, because the profile is empty"
 
 test "a pipe that fails stages nothing, and leaves the chance to roll back" with scenarios {
-  scenarios.run(main.main, autostart: false, () => {
-    plant_confirmed("slot-a", 1, "older")
-    plant_confirmed("slot-b", 2, "good")
+  with_two_confirmed(() => {
     expect run_command("dev stage -", input: profiles("show 9").stdout) == refused(empty)
     expect profiles("rollback 2") == backed_out(2, fallback: 1)
   })
@@ -20,7 +17,7 @@ test "a pipe that fails stages nothing, and leaves the chance to roll back" with
 
 test "no bytes are refused, and neither make a folder nor replace a trial" with scenarios {
   command = "stage {each("-", "blank.conf", "/dev/null")}"
-  scenarios.run(main.main, autostart: false, () => {
+  on_new_device(() => {
     write_file("blank.conf", "")
     expect profiles(command) == refused(empty)
     expect not main_host().edit_disk(disk => disk.is_folder("dev"))
@@ -32,7 +29,7 @@ test "no bytes are refused, and neither make a folder nor replace a trial" with 
 
 test "one byte is enough" with scenarios {
   settings = each("\n", " ", "\0")
-  scenarios.run(main.main, autostart: false, () => {
+  on_new_device(() => {
     write_file("new.conf", settings)
     expect run_command("dev stage {each("-", "new.conf")}", input: settings).exit_code == 0
     expect boot() == settings
@@ -41,7 +38,7 @@ test "one byte is enough" with scenarios {
 
 test "an empty profile that's already in a slot boots, confirms and is fallen back to"
     with scenarios {
-  scenarios.run(main.main, autostart: false, () => {
+  on_new_device(() => {
     plant("slot-a", 1, :trial(Trial { boots_used: 0, boots_allowed: 1 }), "")
     expect profiles("boot") == booted("", ["booting generation 1, on trial, 1 of 1 boots used"])
     confirm(1)

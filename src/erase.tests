@@ -3,31 +3,21 @@ import crc
 import file_details
 import io
 import server/scenarios { CommandResult, main_host, run_command, write_file }
+import ./devices { on_new_device, with_confirmed, with_trial, with_two_confirmed }
 import ./helpers {
   backed_out, boot, confirm, erased, expect_refusal, names, plant, plant_confirmed, profiles,
   refused, slot_files, stage, status,
 }
-import ./main
 import ./slot { State, Trial }
 
 const on_trial = State.trial(Trial { boots_used: 1, boots_allowed: 2 })
-
-fn on_device(scene: fn()) { scenarios.run(main.main, autostart: false, scene) }
-
-fn with_trial(scene: fn()) {
-  on_device(() => {
-    plant_confirmed("slot-a", 1, "good")
-    stage("password=hunter2", boots: 2)
-    scene()
-  })
-}
 
 fn needed(side: Str) -> Text {
   "nothing was changed, because slot {side} holds the last confirmed profile"
 }
 
 test "the staff password is cleared away, and the guest profile stays" with scenarios {
-  on_device(() => {
+  on_new_device(() => {
     write_file("good.conf", "wifi=guest\n")
     expect profiles("stage good.conf")
       == CommandResult { stdout: "staged in slot a: generation 1, on trial, 0 of 3 boots used\n" }
@@ -49,7 +39,7 @@ test "any profile but the last confirmed one is erased, and the other slot stays
     (u32(4_294_967_295), State.confirmed),
   )
 
-  on_device(() => {
+  on_new_device(() => {
     plant_confirmed("slot-{kept}", 0, "good")
     only_kept = slot_files()
     plant("slot-{side}", generation, state, "password=hunter2")
@@ -65,8 +55,8 @@ test "any profile but the last confirmed one is erased, and the other slot stays
 }
 
 test "an erased trial is over, and its generation is used again" with scenarios {
-  with_trial(() => {
-    expect boot() == "password=hunter2"
+  with_trial(boots: 2, () => {
+    expect boot() == "risky"
     expect profiles("erase b") == erased("b")
     for command in ["confirm 2", "reject 2"] {
       expect_refusal(command, "generation 2 isn't on trial")
@@ -80,9 +70,7 @@ test "an erased trial is over, and its generation is used again" with scenarios 
 }
 
 test "erasing the superseded profile ends the chance to roll back" with scenarios {
-  on_device(() => {
-    plant_confirmed("slot-a", 1, "older")
-    plant_confirmed("slot-b", 2, "good")
+  with_two_confirmed(() => {
     expect profiles("erase a") == erased("a")
     expect_refusal(
       "rollback 2",
@@ -94,7 +82,7 @@ test "erasing the superseded profile ends the chance to roll back" with scenario
 }
 
 test "a damaged slot is erased" with scenarios {
-  on_device(() => {
+  on_new_device(() => {
     write_file("dev/slot-a", each("SLOT half written, password=hun", ""))
     expect profiles("erase a") == erased("a")
     expect names().is_empty()
@@ -102,7 +90,7 @@ test "a damaged slot is erased" with scenarios {
 }
 
 test "erasing a new device's only trial leaves it new" with scenarios {
-  on_device(() => {
+  on_new_device(() => {
     stage("first", boots: 1)
     for side in ["b", "a", "a"] { expect profiles("erase {side}") == erased(side) }
     expect profiles("boot") == refused("there's no confirmed profile to boot")
@@ -113,7 +101,7 @@ test "erasing a new device's only trial leaves it new" with scenarios {
 
 test "the last confirmed profile isn't erased, whatever the other slot holds" with scenarios {
   (side, other) = each(("a", "slot-b"), ("b", "slot-a"))
-  on_device(() => {
+  on_new_device(() => {
     plant_confirmed("slot-{side}", 0, "good")
     expect_refusal("erase {side}", needed(side))
     write_file("dev/{other}", "SLOT, half written")
@@ -129,8 +117,7 @@ test "the last confirmed profile isn't erased, whatever the other slot holds" wi
 }
 
 test "a confirmed profile can be erased once it's rolled back" with scenarios {
-  on_device(() => {
-    plant_confirmed("slot-a", 1, "good")
+  with_confirmed(() => {
     plant_confirmed("slot-b", 2, "password=hunter2")
     expect profiles("rollback 2") == backed_out(2, fallback: 1)
     expect_refusal("erase a", needed("a"))
@@ -141,7 +128,7 @@ test "a confirmed profile can be erased once it's rolled back" with scenarios {
 
 test "a slot that can't be read stops erasing, whichever slot is named" with scenarios {
   (unreadable, side) = (each("a", "b"), each("a", "b"))
-  with_trial(() => {
+  with_trial(boots: 2, () => {
     before = slot_files()
     why = "nothing was changed, because slot {unreadable} can't be read"
     main_host().edit_disk(disk => { disk.denied = ["dev/slot-{unreadable}"] })
@@ -156,7 +143,7 @@ test "a slot that can't be read stops erasing, whichever slot is named" with sce
 }
 
 test "slots that are links to one file aren't erased" with scenarios {
-  on_device(() => {
+  on_new_device(() => {
     plant_confirmed("slot-b", 1, "good")
     if each(true, false) {
       main_host().run_function(() => file_details.make_symlink("slot-b", "dev/slot-a"))
@@ -171,7 +158,7 @@ test "slots that are links to one file aren't erased" with scenarios {
 }
 
 test "a slot that's a link isn't called empty while its settings are still there" with scenarios {
-  with_trial(() => {
+  with_trial(boots: 2, () => {
     main_host().run_function(() => {
       io.rename("dev/slot-b", "dev/moved")
       file_details.make_symlink("moved", "dev/slot-b")
@@ -188,7 +175,7 @@ test "a slot that's a link isn't called empty while its settings are still there
 }
 
 test "a slot that's a link out of the folder can't be read, so it isn't erased" with scenarios {
-  with_trial(() => {
+  with_trial(boots: 2, () => {
     main_host().run_function(() => {
       io.rename("dev/slot-b", "moved")
       file_details.make_symlink("../moved", "dev/slot-b")
@@ -202,7 +189,7 @@ test "a slot that's a link out of the folder can't be read, so it isn't erased" 
 }
 
 test "any slot but a or b is a wrong command line" with scenarios {
-  with_trial(() => {
+  with_trial(boots: 2, () => {
     before = slot_files()
     result = profiles("erase {each("c", "", "''", "B", "ab", "b a", "slot-b", "2", "' b'")}")
     expect result.exit_code == 2 and result.stdout == ""
@@ -211,7 +198,7 @@ test "any slot but a or b is a wrong command line" with scenarios {
 }
 
 test "a store that's missing, or can't be locked or synced, is a file error" with scenarios {
-  with_trial(() => {
+  with_trial(boots: 2, () => {
     expect run_command("other erase b")
       == CommandResult { exit_code: 2, stderr: "profiles: \"other/.\": no such file or folder\n" }
     before = slot_files()
@@ -228,7 +215,7 @@ test "a store that's missing, or can't be locked or synced, is a file error" wit
 }
 
 test "erasing needs no room on the disk" with scenarios {
-  with_trial(() => {
+  with_trial(boots: 2, () => {
     main_host().edit_disk(disk => { disk.free_bytes = 0 })
     expect profiles("erase b") == erased("b")
   })

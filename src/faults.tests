@@ -4,49 +4,29 @@ import tasks
 import server/scenarios {
   check_all_or_nothing, check_concurrent, power_loss, run_command, write_file,
 }
-import ./helpers { backed_out, boot, confirm, erased, plant_confirmed, profiles, stage, status }
-import ./main
+import ./devices { on_new_device, with_running_trial }
+import ./helpers { backed_out, boot, confirm, erased, profiles, stage, status }
 import ./slots { WayOut }
-
-// Slot b has the last confirmed profile, generation 2. Slot a has generation 3, which has had the
-// first of its two trial boots.
-fn during_trial(scene: fn()) {
-  scenarios.run(main.main, autostart: false, files: [("new.conf", "new")], () => {
-    for (generation, settings) in [(u32(1), "older"), (u32(2), "good")] {
-      stage(settings, boots: 1)
-      expect boot() == settings
-      confirm(generation)
-    }
-
-    stage("risky", boots: 2)
-    expect boot() == "risky"
-    scene()
-  })
-}
 
 // This compares the slots' files, since `status` would also tell of a killed save's hidden copy.
 test "whatever fails, a confirmation happens completely or not at all" with scenarios {
-  during_trial(() => check_all_or_nothing("dev confirm 3"))
-}
-
-// Slot a has the profile to back out of, generation 3, and slot b has the one to fall back to.
-fn ready_to(way: WayOut, scene: fn()) {
-  during_trial(() => {
-    if way is :rollback { confirm(3) }
-    scene()
-  })
+  with_running_trial(() => check_all_or_nothing("dev confirm 3"))
 }
 
 test "whatever fails, a profile is left as it was, or rejected with its whole reason"
     with scenarios {
   way = each(WayOut.all)
-  ready_to(way, () => check_all_or_nothing("dev {way.name} 3 --reason 'screen stays dark'"))
+  with_running_trial(() => {
+    if way is :rollback { confirm(3) }
+    check_all_or_nothing("dev {way.name} 3 --reason 'screen stays dark'")
+  })
 }
 
 test "whatever fails while backing out, the device starts, and keeps to what it was told"
     with scenarios {
   way = each(WayOut.all)
-  ready_to(way, () => {
+  with_running_trial(() => {
+    if way is :rollback { confirm(3) }
     told = simulate(() => profiles("{way.name} 3")).stdout
     power_loss()
     first = boot()
@@ -59,7 +39,7 @@ type Erasable = trial | superseded | damaged
 
 // Passes the scene the slot to erase. The other one has the last confirmed profile.
 fn ready_to_erase(held: Erasable, scene: fn(Str)) {
-  during_trial(() => {
+  with_running_trial(() => {
     if held is :superseded { confirm(3) }
     if held is :damaged { write_file("dev/slot-a", "SLOT half written, password=hun") }
     scene(if held is :superseded { "b" } else { "a" })
@@ -89,7 +69,7 @@ test "whatever fails while erasing, the device starts, and keeps to what it was 
 }
 
 test "whatever fails while staging, the confirmed profile survives" with scenarios {
-  during_trial(() => {
+  with_running_trial(() => {
     staging = simulate(() => profiles("stage new.conf --boots 1"))
     if staging.exit_code == 0 { power_loss() }
     first = boot()
@@ -99,7 +79,7 @@ test "whatever fails while staging, the confirmed profile survives" with scenari
 }
 
 test "whatever fails, a device's first profile is kept once it's acknowledged" with scenarios {
-  scenarios.run(main.main, autostart: false, files: [("new.conf", "new")], () => {
+  on_new_device(() => {
     if simulate(() => profiles("stage new.conf")).exit_code != 0 { stage("new", boots: 1) }
     power_loss()
     expect boot() == "new"
@@ -107,7 +87,7 @@ test "whatever fails, a device's first profile is kept once it's acknowledged" w
 }
 
 test "whatever fails, a trial is never handed over more often than it allows" with scenarios {
-  during_trial(() => {
+  with_running_trial(() => {
     handed_over = simulate(() => [boot(), boot()])
     power_loss()
     later = [boot(), boot()]
@@ -118,7 +98,7 @@ test "whatever fails, a trial is never handed over more often than it allows" wi
 }
 
 test "boots at the same time can't share the trial's last boot" with scenarios {
-  during_trial(() => {
+  with_running_trial(() => {
     handed_over = simulate(only: [:slow], () => tasks.map_index(3, _ => boot()))
     expect handed_over.sorted() == ["good", "good", "risky"]
   })
@@ -136,7 +116,9 @@ test "two commands at once act as if one ran after the other" with scenarios {
 
   // These pauses outlast a boot's wait for the lock, so the next test has these pairs.
   if second is :boot { return }
-  during_trial(() => check_concurrent(first.arguments, second.arguments, reads: ["dev status"]))
+  with_running_trial(() => {
+    check_concurrent(first.arguments, second.arguments, reads: ["dev status"])
+  })
 }
 
 test "backing out takes its turn with each other command" with scenarios {
@@ -148,7 +130,9 @@ test "backing out takes its turn with each other command" with scenarios {
       + ["dev reject 3 --reason theirs", "dev rollback 3 --reason theirs", "dev show 3"]
   )
 
-  ready_to(way, () => {
+  with_running_trial(() => {
+    if way is :rollback { confirm(3) }
+
     // These pauses outlast a boot's wait, so a later test has the pairs that end in a boot.
     if other == "dev boot" or each(true, false) {
       check_concurrent(other, back_out, reads: ["dev status"])
@@ -185,7 +169,7 @@ const max_file_operations = 60
 
 test "a boot takes its turn with a command that stalls for less than 5 s" with scenarios {
   (first, operation) = (each(Command.all), each(1..=max_file_operations))
-  during_trial(() => {
+  with_running_trial(() => {
     before = status()
     (stalled, meanwhile) = sim.pause_at_file_operation(
       operation,
@@ -227,7 +211,8 @@ test "a boot takes its turn with a command that stalls for less than 5 s" with s
 
 test "a boot starts while backing out stalls, and never undoes the rejection" with scenarios {
   (way, stall, operation) = (each(WayOut.all), each(4s, 1m), each(1..=max_file_operations))
-  ready_to(way, () => {
+  with_running_trial(() => {
+    if way is :rollback { confirm(3) }
     (stalled, meanwhile) = sim.pause_at_file_operation(
       operation,
       stall,
@@ -246,7 +231,7 @@ test "a boot starts while backing out stalls, and never undoes the rejection" wi
 
 test "a boot starts while erasing stalls, and never brings the trial back" with scenarios {
   (stall, operation) = (each(4s, 1m), each(1..=max_file_operations))
-  during_trial(() => {
+  with_running_trial(() => {
     (stalled, meanwhile) = sim.pause_at_file_operation(
       operation,
       stall,

@@ -1,4 +1,5 @@
-// Steps for the tests that run the real main on a simulated machine. Its store is in dev/.
+// Steps for the tests that run the real main on a simulated machine, and the results that they
+// expect. devices.tests has the states that they start from.
 import io
 import server/scenarios { CommandResult, main_host, read_file_bytes, run_command, write_file }
 import ./slot

@@ -2,20 +2,11 @@
 import file_details
 import sim
 import server/scenarios { CommandResult, main_host, power_loss, run_command, write_file }
-import ./helpers {
-  backed_out, boot, confirm, erased, names, plant_confirmed, profiles, stage, status,
-}
-import ./main
+import ./devices { on_new_device, with_confirmed, with_trial }
+import ./helpers { backed_out, boot, erased, names, plant_confirmed, profiles, stage, status }
 
 const max_file_operations = 60
 const notice = "a killed command left a hidden copy of some settings, which erase clears\n"
-
-fn on_device(scene: fn()) {
-  scenarios.run(main.main, autostart: false, files: [("new.conf", "password=hunter2")], () => {
-    plant_confirmed("slot-a", 1, "good")
-    scene()
-  })
-}
 
 // Kills the command just before this file operation, and returns false if it ended sooner.
 fn kill_at(operation: Int, command: Str) -> Bool {
@@ -38,7 +29,7 @@ fn leave_leftover() -> Text {
 test "wherever a command was killed, erase leaves nothing of the slot" with scenarios {
   commands = ["stage new.conf", "boot", "confirm 2", "rollback 2"]
   (killed_step, operation) = (each(0..commands.size), each(1..=max_file_operations))
-  on_device(() => {
+  with_confirmed(() => {
     for command in commands[..killed_step] { expect profiles(command).exit_code == 0 }
     if not kill_at(operation, commands[killed_step]) { return }
 
@@ -56,16 +47,16 @@ test "wherever a command was killed, erase leaves nothing of the slot" with scen
     expect names() == [kept]
     power_loss()
     expect names() == [kept]
-    expect boot() == if side == "b" { "good" } else { "password=hunter2" }
+    expect boot() == if side == "b" { "good" } else { "new" }
   })
 }
 
 test "settings that were first staged to the other slot leave no copy either" with scenarios {
-  on_device(() => {
+  with_confirmed(() => {
     plant_confirmed("slot-b", 2, "typo")
     leftover = leave_leftover()
     expect profiles("rollback 2") == backed_out(2, fallback: 1)
-    stage("password=hunter2", boots: 1)
+    stage("new", boots: 1)
     expect leftover.contains("slot-a") and names().has(leftover)
     expect profiles("erase b") == erased("b")
     expect names() == ["slot-a"]
@@ -73,7 +64,7 @@ test "settings that were first staged to the other slot leave no copy either" wi
 }
 
 test "a leftover is removed even if it can't be opened, as another user's can't" with scenarios {
-  on_device(() => {
+  with_confirmed(() => {
     leftover = leave_leftover()
     main_host().run_function(() => file_details.chmod("dev/{leftover}", 0))
     expect profiles("erase b") == erased("b")
@@ -82,8 +73,7 @@ test "a leftover is removed even if it can't be opened, as another user's can't"
 }
 
 test "a leftover that can't be removed is a file error, and the slot stays" with scenarios {
-  on_device(() => {
-    stage("password=hunter2", boots: 1)
+  with_trial(boots: 1, () => {
     before = status()
     leftover = leave_leftover()
     main_host().edit_disk(disk => { disk.denied = ["dev/{leftover}"] })
@@ -96,8 +86,7 @@ test "a leftover that can't be removed is a file error, and the slot stays" with
 
 test "an erase that's killed never leaves the slot empty with a copy beside it" with scenarios {
   operation = each(1..=max_file_operations)
-  on_device(() => {
-    stage("password=hunter2", boots: 1)
+  with_trial(boots: 1, () => {
     _ = leave_leftover()
     if not kill_at(operation, "erase b") { return }
     if each(true, false) { power_loss() }
@@ -106,7 +95,7 @@ test "an erase that's killed never leaves the slot empty with a copy beside it" 
 }
 
 test "a refusal removes nothing, and erase leaves other people's files alone" with scenarios {
-  on_device(() => {
+  with_confirmed(() => {
     leftover = leave_leftover()
     others: List<Text> = [leftover.replace("slot-b", "notes"), ".slot-b.swp", "slot-b.bak"]
     for name in others { write_file("dev/{name}", "not the store's") }
@@ -121,8 +110,7 @@ test "a refusal removes nothing, and erase leaves other people's files alone" wi
 
 test "every spelling of the folder is cleared of leftovers" with scenarios {
   folder = each("dev", "./dev", "dev/../dev", "/here/./dev") + each("", "/", "/.", "/./.")
-  on_device(() => {
-    stage("password=hunter2", boots: 1)
+  with_trial(boots: 1, () => {
     _ = leave_leftover()
     expect run_command("{folder} erase b") == erased("b")
     expect names() == ["slot-a"]
@@ -130,7 +118,7 @@ test "every spelling of the folder is cleared of leftovers" with scenarios {
 }
 
 test "status tells of a killed staging's copy, until erase clears it" with scenarios {
-  on_device(() => {
+  with_confirmed(() => {
     _ = leave_leftover()
     slots = "slot a: generation 1, confirmed\nslot b: empty\n"
     expect profiles("status") == CommandResult { stdout: slots + notice }
@@ -142,7 +130,7 @@ test "status tells of a killed staging's copy, until erase clears it" with scena
 test "wherever a command was killed, status tells of any file that it left" with scenarios {
   commands = ["stage new.conf", "boot", "confirm 2", "rollback 2", "erase b"]
   (killed_step, operation) = (each(0..commands.size), each(1..=max_file_operations))
-  on_device(() => {
+  with_confirmed(() => {
     for command in commands[..killed_step] { expect profiles(command).exit_code == 0 }
     if not kill_at(operation, commands[killed_step]) { return }
     if each(true, false) { power_loss() }
@@ -158,7 +146,7 @@ test "wherever a command was killed, status tells of any file that it left" with
 test "whichever file call fails, status tells of a leftover, or warns that it can't tell"
     with scenarios {
   call = each(0..=max_file_operations)
-  on_device(() => {
+  with_confirmed(() => {
     _ = leave_leftover()
     main_host().edit_disk(disk => { disk.failing_calls = [call] })
     result = profiles("status")
@@ -176,7 +164,7 @@ test "whichever file call fails, status tells of a leftover, or warns that it ca
 }
 
 test "a new store that has a leftover refuses an empty profile, and is cleared" with scenarios {
-  scenarios.run(main.main, autostart: false, () => {
+  on_new_device(() => {
     expect run_command("dev stage -").exit_code == 1 and profiles("status").exit_code == 2
     write_file("good.conf", "wifi=guest\n")
     write_file("blank.conf", "")

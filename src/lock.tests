@@ -2,8 +2,8 @@
 import io
 import sim
 import server/scenarios { CommandResult, HostProcess, main_host, remove_file, start_command }
+import ./devices { on_new_device, with_trial }
 import ./helpers { boot, booted, confirm, plant, plant_confirmed, profiles, slot_files, stage }
-import ./main
 import ./slot { Trial }
 
 // The simulated disk takes a few milliseconds on top of the wait.
@@ -18,17 +18,9 @@ fn result_within(process: HostProcess, limit: Duration) -> CommandResult? {
   CommandResult { exit_code, stdout: process.stdout(), stderr: process.stderr() }
 }
 
-fn with_trial(scene: fn()) {
-  scenarios.run(main.main, autostart: false, files: [("new.conf", "new")], () => {
-    plant_confirmed("slot-a", 1, "good")
-    stage("risky", boots: 1)
-    scene()
-  })
-}
-
 test "a boot that's kept out for 5 s starts the confirmed profile, and writes nothing"
     with scenarios {
-  with_trial(() => {
+  with_trial(boots: 1, () => {
     // The trial is unused, used up or expired.
     for _ in 0..each(0..=2) { _ = boot() }
     before = slot_files()
@@ -43,7 +35,7 @@ test "a boot that's kept out for 5 s starts the confirmed profile, and writes no
 }
 
 test "a boot that's kept out with nothing confirmed exits with 2" with scenarios {
-  scenarios.run(main.main, autostart: false, () => {
+  on_new_device(() => {
     stage("first", boots: 1)
     before = slot_files()
     _lock = hold_lock(shared: each(true, false))
@@ -54,7 +46,7 @@ test "a boot that's kept out with nothing confirmed exits with 2" with scenarios
 }
 
 test "a boot that gets the lock in time starts the trial" with scenarios {
-  with_trial(() => {
+  with_trial(boots: 1, () => {
     lock = hold_lock(shared: each(true, false))
     process = start_command("dev boot")
     expect process.wait_for_exit(4900ms) is none
@@ -67,7 +59,7 @@ test "a boot that gets the lock in time starts the trial" with scenarios {
 test "the other commands wait as long as it takes" with scenarios {
   command =
     each("stage new.conf", "confirm 2", "reject 2", "rollback 2", "erase b", "status", "show 2")
-  with_trial(() => {
+  with_trial(boots: 1, () => {
     expect boot() == "risky"
     if command == "rollback 2" { confirm(2) }
     lock = hold_lock(shared: false)
@@ -79,7 +71,7 @@ test "the other commands wait as long as it takes" with scenarios {
 }
 
 test "show and status share the lock with other readers" with scenarios {
-  with_trial(() => {
+  with_trial(boots: 1, () => {
     _lock = hold_lock(shared: true)
     expect start_command(each("dev status", "dev show 2")).wait_for_exit(1s) == 0
   })
@@ -99,7 +91,7 @@ fn boot_during(change: concurrent fn()) -> CommandResult {
 }
 
 test "a boot without the lock starts while a trial is confirmed and another staged" with scenarios {
-  scenarios.run(main.main, autostart: false, () => {
+  on_new_device(() => {
     plant("slot-a", 3, :trial(Trial { boots_used: 1, boots_allowed: 1 }), "better")
     plant_confirmed("slot-b", 2, "good")
     startup = boot_during(() => {
@@ -114,7 +106,7 @@ test "a boot without the lock starts while a trial is confirmed and another stag
 test "a boot without the lock starts while a profile is rolled back and another staged"
     with scenarios {
   (older, newer) = each(("slot-a", "slot-b"), ("slot-b", "slot-a"))
-  scenarios.run(main.main, autostart: false, () => {
+  on_new_device(() => {
     plant_confirmed(older, 1, "good")
     plant_confirmed(newer, 2, "typo")
     startup = boot_during(() => {
@@ -146,7 +138,7 @@ fn replay_write(index: Int) {
 test "a boot without the lock starts what was last confirmed at some moment of it" with scenarios {
   writes_before = each(2..=5)
   writes_after = writes_before + each(1..=4)
-  scenarios.run(main.main, autostart: false, () => {
+  on_new_device(() => {
     for index in 0..writes_before { replay_write(index) }
     startup = boot_during(() => for index in writes_before..writes_after { replay_write(index) })
     expect startup.exit_code == 0
@@ -172,7 +164,7 @@ fn replace_slots(confirmed: u32, trial: u32, trial_name: Str) {
 
 // The boot sees a trial wherever it looks, and the same generation in slot b both times.
 test "a boot without the lock starts while an erased generation is used again" with scenarios {
-  scenarios.run(main.main, autostart: false, () => {
+  on_new_device(() => {
     main_host().edit_disk(disk => { disk.has_flock = false })
     replace_slots(confirmed: 1, trial: 4, trial_name: "slot-b")
     process = start_command("dev boot")

@@ -2,17 +2,14 @@
 import server/scenarios {
   CommandResult, main_host, read_file_bytes, run_command, set_disk_fault, start_command, write_file,
 }
+import ./devices { on_new_device, with_confirmed, with_trial, with_two_confirmed }
 import ./helpers {
   boot, booted, confirm, plant, plant_confirmed, profiles, refused, slot_files, stage, status,
 }
 import ./slot { Trial }
 
-fn on_device(scene: fn()) {
-  scenarios.run(main, autostart: false, files: [("new.conf", "wifi=on\n")], scene)
-}
-
 test "staging makes the store, and puts the profile on trial" with scenarios {
-  on_device(() => {
+  on_new_device(() => {
     expect profiles("stage new.conf")
       == CommandResult { stdout: "staged in slot a: generation 1, on trial, 0 of 3 boots used\n" }
     expect status() == "slot a: generation 1, on trial, 0 of 3 boots used\nslot b: empty\n"
@@ -20,8 +17,7 @@ test "staging makes the store, and puts the profile on trial" with scenarios {
 }
 
 test "one trial after another leaves the confirmed slot's file alone" with scenarios {
-  on_device(() => {
-    plant_confirmed("slot-a", 1, "good")
+  with_confirmed(() => {
     before = read_file_bytes("dev/slot-a")
     for _ in 0..3 { stage("risky", boots: 2) }
     expect read_file_bytes("dev/slot-a") == before
@@ -31,9 +27,7 @@ test "one trial after another leaves the confirmed slot's file alone" with scena
 }
 
 test "a slot that can't be read stops staging" with scenarios {
-  on_device(() => {
-    plant_confirmed("slot-a", 1, "older")
-    plant_confirmed("slot-b", 2, "good")
+  with_two_confirmed(() => {
     main_host().edit_disk(disk => { disk.denied = ["dev/slot-b"] })
     expect profiles("stage new.conf") == refused(
       "nothing was changed, because slot b can't be read: \"dev/slot-b\": access is denied"
@@ -45,9 +39,7 @@ test "a slot that can't be read stops staging" with scenarios {
 }
 
 test "a trial gets its boots, and then the device falls back" with scenarios {
-  on_device(() => {
-    plant_confirmed("slot-a", 1, "good")
-    stage("risky", boots: 2)
+  with_trial(boots: 2, () => {
     expect profiles("boot")
       == booted("risky", ["booting generation 2, on trial, 1 of 2 boots used"])
     expect profiles("boot")
@@ -63,9 +55,7 @@ test "a trial gets its boots, and then the device falls back" with scenarios {
 }
 
 test "a half-written slot is passed over" with scenarios {
-  on_device(() => {
-    plant_confirmed("slot-a", 1, "good")
-    stage("risky", boots: 2)
+  with_trial(boots: 2, () => {
     whole = read_file_bytes("dev/slot-b") else panic("it was just staged")
     for size in 0..whole.size {
       write_file("dev/slot-b", whole[..size])
@@ -76,9 +66,7 @@ test "a half-written slot is passed over" with scenarios {
 }
 
 test "a trial whose boot can't be counted isn't handed over" with scenarios {
-  on_device(() => {
-    plant_confirmed("slot-a", 1, "good")
-    stage("risky", boots: 1)
+  with_trial(boots: 1, () => {
     set_disk_fault(:full)
     result = profiles("boot")
     expect result.exit_code == 0 and result.stdout == "good"
@@ -90,9 +78,7 @@ test "a trial whose boot can't be counted isn't handed over" with scenarios {
 }
 
 test "a slot that can't be read doesn't stop a boot" with scenarios {
-  on_device(() => {
-    plant_confirmed("slot-a", 1, "good")
-    stage("risky", boots: 1)
+  with_trial(boots: 1, () => {
     main_host().edit_disk(disk => { disk.denied = ["dev/slot-b"] })
     expect profiles("boot") == booted("good", [
       "slot b can't be read: \"dev/slot-b\": access is denied",
@@ -102,9 +88,7 @@ test "a slot that can't be read doesn't stop a boot" with scenarios {
 }
 
 test "a store that can't be locked still boots the confirmed profile" with scenarios {
-  on_device(() => {
-    plant_confirmed("slot-a", 1, "good")
-    stage("risky", boots: 1)
+  with_trial(boots: 1, () => {
     before = slot_files()
     main_host().edit_disk(disk => { disk.has_flock = false })
     expect profiles("boot") == booted("good", [
@@ -121,7 +105,7 @@ test "a store that can't be locked still boots the confirmed profile" with scena
 }
 
 test "a store that can't be locked doesn't boot a trial, even with nothing else" with scenarios {
-  on_device(() => {
+  on_new_device(() => {
     stage("first", boots: 1)
     main_host().edit_disk(disk => { disk.has_flock = false })
     expect profiles("boot") == CommandResult {
@@ -132,8 +116,7 @@ test "a store that can't be locked doesn't boot a trial, even with nothing else"
 }
 
 test "boot and status warn of a store that can't be synced, and go on" with scenarios {
-  on_device(() => {
-    plant_confirmed("slot-a", 1, "good")
+  with_confirmed(() => {
     main_host().edit_disk(disk => { disk.syncs_before_failure = 0 })
     warning = "a power cut may undo an interrupted command, because the store couldn't be synced: "
       + "\"dev\": the system reported an error"
@@ -148,7 +131,7 @@ test "boot and status warn of a store that can't be synced, and go on" with scen
 }
 
 test "a first trial has nothing to fall back to" with scenarios {
-  on_device(() => {
+  on_new_device(() => {
     stage("first", boots: 1)
     expect boot() == "first"
     expect boot() == ""
@@ -157,7 +140,7 @@ test "a first trial has nothing to fall back to" with scenarios {
 }
 
 test "a new device with a torn slot gets going, though its first trial expires" with scenarios {
-  on_device(() => {
+  on_new_device(() => {
     write_file("first.conf", "brightness=60\n")
     write_file("dev/slot-a", "SLOT, half written")
     expect profiles("stage first.conf --boots 1")
@@ -182,7 +165,7 @@ test "a new device with a torn slot gets going, though its first trial expires" 
 
 test "boots that an older trial has left don't start either trial" with scenarios {
   (older, newer) = each(("slot-a", "slot-b"), ("slot-b", "slot-a"))
-  on_device(() => {
+  on_new_device(() => {
     plant(older, 4_294_967_295, :trial(Trial { boots_used: 1, boots_allowed: 3 }), "abandoned")
     plant(newer, 0, :trial(Trial { boots_used: 1, boots_allowed: 1 }), "used up")
     expect boot() == ""
@@ -192,8 +175,7 @@ test "boots that an older trial has left don't start either trial" with scenario
 }
 
 test "a trial can be confirmed during its last boot, and then stays" with scenarios {
-  on_device(() => {
-    plant_confirmed("slot-a", 1, "good")
+  with_confirmed(() => {
     stage("better", boots: 1)
     expect boot() == "better"
     confirm(2)
@@ -204,9 +186,7 @@ test "a trial can be confirmed during its last boot, and then stays" with scenar
 }
 
 test "a profile that isn't running can't be confirmed" with scenarios {
-  on_device(() => {
-    plant_confirmed("slot-a", 1, "good")
-    stage("risky", boots: 1)
+  with_trial(boots: 1, () => {
     expect profiles("confirm 2") == refused("generation 2 hasn't been booted yet")
     expect boot() == "risky"
     stage("riskier", boots: 1)
@@ -218,9 +198,7 @@ test "a profile that isn't running can't be confirmed" with scenarios {
 }
 
 test "confirming the profile that a boot fell back to leaves the trial unconfirmed" with scenarios {
-  on_device(() => {
-    plant_confirmed("slot-a", 1, "good")
-    stage("risky", boots: 1)
+  with_trial(boots: 1, () => {
     expect boot() == "risky"
     set_disk_fault(:full)
     expect boot() == "good"
@@ -232,9 +210,7 @@ test "confirming the profile that a boot fell back to leaves the trial unconfirm
 
 // That boot left the slots just as they were during the trial's last boot. See NOTES.md.
 test "a fallback that couldn't be recorded leaves the trial open to confirmation" with scenarios {
-  on_device(() => {
-    plant_confirmed("slot-a", 1, "good")
-    stage("risky", boots: 1)
+  with_trial(boots: 1, () => {
     expect boot() == "risky"
     during_last_boot = slot_files()
     set_disk_fault(:full)
@@ -251,9 +227,7 @@ test "a fallback that couldn't be recorded leaves the trial open to confirmation
 }
 
 test "the next boot that can write records the fallback, which ends the trial" with scenarios {
-  on_device(() => {
-    plant_confirmed("slot-a", 1, "good")
-    stage("risky", boots: 1)
+  with_trial(boots: 1, () => {
     expect boot() == "risky"
     set_disk_fault(:full)
     expect boot() == "good"
@@ -264,9 +238,7 @@ test "the next boot that can write records the fallback, which ends the trial" w
 }
 
 test "a trial whose boot was never counted can't be confirmed" with scenarios {
-  on_device(() => {
-    plant_confirmed("slot-a", 1, "good")
-    stage("risky", boots: 1)
+  with_trial(boots: 1, () => {
     set_disk_fault(:full)
     expect boot() == "good"
     set_disk_fault(:ok)
@@ -277,9 +249,7 @@ test "a trial whose boot was never counted can't be confirmed" with scenarios {
 // The count was in place when the folder's sync failed, so the slots look as if it had booted.
 test "a trial that's skipped at the last sync has used a boot, and can be confirmed"
     with scenarios {
-  on_device(() => {
-    plant_confirmed("slot-a", 1, "good")
-    stage("risky", boots: 1)
+  with_trial(boots: 1, () => {
     main_host().edit_disk(disk => { disk.syncs_before_failure = 1 })
     expect boot() == "good"
     main_host().edit_disk(disk => { disk.syncs_before_failure = none })
@@ -289,9 +259,7 @@ test "a trial that's skipped at the last sync has used a boot, and can be confir
 }
 
 test "a boot that was counted allows a confirmation, even if its output was lost" with scenarios {
-  on_device(() => {
-    plant_confirmed("slot-a", 1, "good")
-    stage("risky", boots: 1)
+  with_trial(boots: 1, () => {
     process = start_command("dev boot")
     process.close_output()
     expect process.wait_for_exit(1m) == 3
@@ -300,7 +268,7 @@ test "a boot that was counted allows a confirmation, even if its output was lost
 }
 
 test "profiles go on alternating across the wrap" with scenarios {
-  on_device(() => {
+  on_new_device(() => {
     plant_confirmed("slot-a", 4_294_967_293, "good")
     for generation in [u32(4_294_967_294), 4_294_967_295, 0, 1] {
       stage("profile {generation}", boots: 1)
@@ -316,11 +284,10 @@ test "profiles go on alternating across the wrap" with scenarios {
 test "every spelling of the folder names the same store" with scenarios {
   folder =
     each("dev", "./dev", "dev/../dev", "/here/./dev") + each("", "/", "//", "/.", "/./", "/./.")
-  on_device(() => {
-    plant_confirmed("slot-a", 1, "good")
+  with_confirmed(() => {
     expect run_command("{folder} stage new.conf").exit_code == 0
     expect run_command("{folder} boot")
-      == booted("wifi=on\n", ["booting generation 2, on trial, 1 of 3 boots used"])
+      == booted("new", ["booting generation 2, on trial, 1 of 3 boots used"])
     expect run_command("{folder} confirm 2").exit_code == 0
     expect run_command("{folder} status").stdout == status()
     expect status() == "slot a: generation 1, superseded\nslot b: generation 2, confirmed\n"
@@ -328,7 +295,7 @@ test "every spelling of the folder names the same store" with scenarios {
 }
 
 test "a mistake on the command line exits with 2, and makes no store" with scenarios {
-  on_device(() => {
+  on_new_device(() => {
     expect profiles("stage x")
       == CommandResult { exit_code: 2, stderr: "profiles: \"x\": no such file or folder\n" }
     expect profiles("stage new.conf --boots 0").exit_code == 2
@@ -340,7 +307,7 @@ test "a mistake on the command line exits with 2, and makes no store" with scena
 }
 
 test "output that's lost exits with 3" with scenarios {
-  on_device(() => {
+  on_new_device(() => {
     process = start_command("dev stage new.conf")
     process.close_output()
     expect process.wait_for_exit(1m) == 3

@@ -3,11 +3,11 @@ import file_details
 import io
 import sim
 import server/scenarios { CommandResult, main_host, run_command }
+import ./devices { on_new_device }
 import ./helpers { boot, confirm, stage }
-import ./main
 
 fn under_umask(umask: Int, scene: fn()) {
-  scenarios.run(main.main, autostart: false, () => {
+  on_new_device(() => {
     main_host().edit_disk(disk => { disk.default_umask = umask })
     scene()
   })

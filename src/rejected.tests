@@ -1,13 +1,10 @@
 // How the other commands treat a profile that has been rejected.
 import server/scenarios { CommandResult, main_host, run_command, write_file }
-import ./helpers {
-  boot, booted, confirm, plant, plant_confirmed, profiles, refused, slot_files, status,
-}
-import ./main
+import ./devices { with_confirmed }
+import ./helpers { boot, booted, confirm, plant, profiles, refused, slot_files, status }
 
 fn after_rejection(scene: fn()) {
-  scenarios.run(main.main, autostart: false, () => {
-    plant_confirmed("slot-a", 1, "good")
+  with_confirmed(() => {
     plant("slot-b", 2, :rejected(none), "dark")
     scene()
   })

@@ -2,16 +2,16 @@
 import io
 import sim
 import server/scenarios { CommandResult, main_host, write_file }
-import ./helpers { plant_confirmed, profiles, refused, slot_files }
-import ./main
+import ./devices { with_confirmed }
+import ./helpers { profiles, refused, slot_files }
 
 const changed = "nothing was changed, because the profile changed while it was read"
 const size = 100_000
 const max_file_operations = 60
 
-fn on_device(scene: fn()) {
-  scenarios.run(main.main, autostart: false, () => {
-    plant_confirmed("slot-a", 1, "good")
+// There's a confirmed profile, and new.conf is `size` copies of "o".
+fn with_file_to_rewrite(scene: fn()) {
+  with_confirmed(() => {
     write_file("new.conf", "o".repeat(size))
     sim.sleep(1s)  // A rewrite within one tick of the disk's clock would keep the file's time.
     scene()
@@ -35,7 +35,7 @@ fn rewrite_in_place(new_size: Int) {
 
 test "a file that's rewritten between two reads isn't staged as a mixture" with scenarios {
   operation = each(1..=max_file_operations)
-  on_device(() => {
+  with_file_to_rewrite(() => {
     result = stage_during(operation, () => rewrite_in_place(size))
     staged = profiles("show 2").stdout
     expect not (staged.has('o') and staged.has('n'))
@@ -47,7 +47,7 @@ test "however and whenever a file is rewritten, it's staged as it was or is, or 
     with scenarios {
   (new_size, operation) =
     (each(1, size - 1, size, size + 1, 1_048_576), each(1..=max_file_operations))
-  on_device(() => {
+  with_file_to_rewrite(() => {
     before = slot_files()
     result = stage_during(operation, () => rewrite_in_place(new_size))
     if result.exit_code == 0 {
@@ -61,7 +61,7 @@ test "however and whenever a file is rewritten, it's staged as it was or is, or 
 
 test "a file that's replaced by a rename is staged whole" with scenarios {
   operation = each(1..=max_file_operations)
-  on_device(() => {
+  with_file_to_rewrite(() => {
     result = stage_during(operation, () => main_host().run_function(() => io.save("new.conf", "n")))
     expect result.exit_code == 0
     expect profiles("show 2").stdout == "n" or profiles("show 2").stdout == "o".repeat(size)

@@ -1,17 +1,15 @@
 // Reading a profile's settings without booting it.
 import server/scenarios { CommandResult, main_host, write_file }
+import ./devices { on_new_device }
 import ./helpers { boot, plant, plant_confirmed, profiles, refused, slot_files, stage }
-import ./main
 import ./slot { State, Trial }
-
-fn on_device(scene: fn()) { scenarios.run(main.main, autostart: false, scene) }
 
 test "show prints either slot's settings, whatever their state, and changes nothing"
     with scenarios {
   trial = State.trial(Trial { boots_used: 0, boots_allowed: 1 })
   state = each(trial, :confirmed, :expired, :rejected("too dark"))
   settings = each("", "no line ending", "two\r\nlines\n")
-  on_device(() => {
+  on_new_device(() => {
     plant_confirmed("slot-a", 4_294_967_295, "older")
     plant("slot-b", 0, state, settings)
     before = slot_files()
@@ -23,7 +21,7 @@ test "show prints either slot's settings, whatever their state, and changes noth
 }
 
 test "showing a trial uses none of its boots, and doesn't make it confirmable" with scenarios {
-  on_device(() => {
+  on_new_device(() => {
     stage("risky", boots: 1)
     expect profiles("show 1").stdout == "risky"
     expect profiles("confirm 1") == refused("generation 1 hasn't been booted yet")
@@ -33,7 +31,7 @@ test "showing a trial uses none of its boots, and doesn't make it confirmable" w
 
 test "show passes over a slot that's damaged or can't be read" with scenarios {
   (kept, lost) = each(("slot-a", "slot-b"), ("slot-b", "slot-a"))
-  on_device(() => {
+  on_new_device(() => {
     plant_confirmed(kept, 1, "older")
     plant_confirmed(lost, 2, "good")
     if each(true, false) {
@@ -48,7 +46,7 @@ test "show passes over a slot that's damaged or can't be read" with scenarios {
 }
 
 test "show makes no store" with scenarios {
-  on_device(() => {
+  on_new_device(() => {
     expect profiles("show 1")
       == CommandResult { exit_code: 2, stderr: "profiles: \"dev/.\": no such file or folder\n" }
   })

@@ -1,20 +1,13 @@
 // A command that fails, but may have done its work.
 import server/scenarios { CommandResult, main_host }
+import ./devices { with_confirmed }
 import ./helpers { boot, plant_confirmed, profiles, slot_files }
-import ./main
 
 const hint = "profiles: the change may have been made, so check status\n"
 const sync_failure = "profiles: \"dev\": the system reported an error\n"
 
-fn on_device(scene: fn()) {
-  scenarios.run(main.main, autostart: false, files: [("new.conf", "new")], () => {
-    plant_confirmed("slot-a", 1, "good")
-    scene()
-  })
-}
-
 test "a staging whose last sync fails says that it may have staged" with scenarios {
-  on_device(() => {
+  with_confirmed(() => {
     main_host().edit_disk(disk => { disk.syncs_before_failure = 3 })
     result = profiles("stage new.conf")
     main_host().edit_disk(disk => { disk.syncs_before_failure = none })
@@ -37,7 +30,7 @@ fn with_each_change(scene: fn(Str)) {
     (3, "rollback 2"),
     (2, "erase b"),
   )
-  on_device(() => {
+  with_confirmed(() => {
     for step in ["stage new.conf", "boot", "confirm 2"][..steps_before] {
       expect profiles(step).exit_code == 0
     }
@@ -64,7 +57,7 @@ test "whichever file call fails, a command that has changed a slot never hides i
 }
 
 test "a repeat that can't make the change durable says so too" with scenarios {
-  on_device(() => {
+  with_confirmed(() => {
     plant_confirmed("slot-b", 2, "better")
     command = each("confirm 2", "rollback 2")
     expect profiles(command).exit_code == 0
@@ -75,7 +68,7 @@ test "a repeat that can't make the change durable says so too" with scenarios {
 
 test "a failure before any change, or while refusing, doesn't say that one may have been made"
     with scenarios {
-  on_device(() => {
+  with_confirmed(() => {
     main_host().edit_disk(disk => { disk.syncs_before_failure = 0 })
     result =
       profiles(each("stage missing.conf", "stage new.conf", "erase b", "erase a", "reject 1"))
