@@ -1,11 +1,9 @@
 // Kills, power cuts, failing disks and commands that run at the same time.
-import sim
 import tasks
-import server/scenarios {
-  check_all_or_nothing, check_concurrent, power_loss, run_command, write_file,
-}
+import server/scenarios { check_all_or_nothing, check_concurrent, power_loss, write_file }
 import ./devices { on_new_device, with_running_trial }
 import ./helpers { backed_out, boot, confirm, erased, profiles, stage, status }
+import ./interruptions { stall_anywhere }
 import ./slots { WayOut }
 
 // This compares the slots' files, since `status` would also tell of a killed save's hidden copy.
@@ -105,10 +103,10 @@ test "boots at the same time can't share the trial's last boot" with scenarios {
 }
 
 table Command | arguments: Str {
-  stage       | "dev stage new.conf"
-  boot        | "dev boot"
-  confirm     | "dev confirm 3"
-  status      | "dev status"
+  stage       | "stage new.conf"
+  boot        | "boot"
+  confirm     | "confirm 3"
+  status      | "status"
 }
 
 test "two commands at once act as if one ran after the other" with scenarios {
@@ -117,7 +115,7 @@ test "two commands at once act as if one ran after the other" with scenarios {
   // These pauses outlast a boot's wait for the lock, so the next test has these pairs.
   if second is :boot { return }
   with_running_trial(() => {
-    check_concurrent(first.arguments, second.arguments, reads: ["dev status"])
+    check_concurrent("dev {first.arguments}", "dev {second.arguments}", reads: ["dev status"])
   })
 }
 
@@ -126,7 +124,7 @@ test "backing out takes its turn with each other command" with scenarios {
   way = each(WayOut.all)
   back_out = "dev {way.name} 3 --reason mine"
   other = each(
-    Command.all.map(command => "{command.arguments}")
+    Command.all.map(command => "dev {command.arguments}")
       + ["dev reject 3 --reason theirs", "dev rollback 3 --reason theirs", "dev show 3"]
   )
 
@@ -165,21 +163,12 @@ test "erasing takes its turn with each other command" with scenarios {
   })
 }
 
-const max_file_operations = 60
-
 test "a boot takes its turn with a command that stalls for less than 5 s" with scenarios {
-  (first, operation) = (each(Command.all), each(1..=max_file_operations))
+  first = each(Command.all)
   with_running_trial(() => {
     before = status()
-    (stalled, meanwhile) = sim.pause_at_file_operation(
-      operation,
-      4s,
-      () => run_command(first.arguments),
-      _ => profiles("boot"),
-    )
-
-    booted = meanwhile else return
-    expect operation < max_file_operations  // So no operation was left out.
+    (stalled, some(booted)) =
+      stall_anywhere(first.arguments, 4s, () => profiles("boot")) else return
     expect stalled.exit_code == 0 and booted.exit_code == 0
     after = status()
     [slot_a, slot_b] = after.lines() else panic("there's a line for each slot")
@@ -210,18 +199,11 @@ test "a boot takes its turn with a command that stalls for less than 5 s" with s
 }
 
 test "a boot starts while backing out stalls, and never undoes the rejection" with scenarios {
-  (way, stall, operation) = (each(WayOut.all), each(4s, 1m), each(1..=max_file_operations))
+  (way, stall) = (each(WayOut.all), each(4s, 1m))
   with_running_trial(() => {
     if way is :rollback { confirm(3) }
-    (stalled, meanwhile) = sim.pause_at_file_operation(
-      operation,
-      stall,
-      () => profiles("{way.name} 3"),
-      _ => profiles("boot"),
-    )
-
-    booted = meanwhile else return
-    expect operation < max_file_operations  // So no operation was left out.
+    (stalled, some(booted)) =
+      stall_anywhere("{way.name} 3", stall, () => profiles("boot")) else return
     expect stalled == backed_out(3, fallback: 2)
     expect booted.exit_code == 0 and booted.stdout is "risky" | "good"
     expect status() == "slot a: generation 3, rejected\nslot b: generation 2, confirmed\n"
@@ -230,17 +212,9 @@ test "a boot starts while backing out stalls, and never undoes the rejection" wi
 }
 
 test "a boot starts while erasing stalls, and never brings the trial back" with scenarios {
-  (stall, operation) = (each(4s, 1m), each(1..=max_file_operations))
+  stall = each(4s, 1m)
   with_running_trial(() => {
-    (stalled, meanwhile) = sim.pause_at_file_operation(
-      operation,
-      stall,
-      () => profiles("erase a"),
-      _ => profiles("boot"),
-    )
-
-    booted = meanwhile else return
-    expect operation < max_file_operations  // So no operation was left out.
+    (stalled, some(booted)) = stall_anywhere("erase a", stall, () => profiles("boot")) else return
     expect stalled == erased("a")
     expect booted.exit_code == 0 and booted.stdout is "risky" | "good"
     expect status() == "slot a: empty\nslot b: generation 2, confirmed\n"

@@ -1,37 +1,26 @@
 // Reporting and erasing what commands left behind when they were killed.
 import file_details
-import sim
 import server/scenarios { CommandResult, main_host, power_loss, run_command, write_file }
 import ./devices { on_new_device, with_confirmed, with_trial }
 import ./helpers { backed_out, boot, erased, names, plant_confirmed, profiles, stage, status }
+import ./interruptions { fail_anywhere, kill_anywhere, kill_until }
 
-const max_file_operations = 60
 const notice = "a killed command left a hidden copy of some settings, which erase clears\n"
-
-// Kills the command just before this file operation, and returns false if it ended sooner.
-fn kill_at(operation: Int, command: Str) -> Bool {
-  (_, killed) =
-    sim.pause_at_file_operation(operation, 1m, () => profiles(command), caller => sim.kill(caller))
-  if operation == max_file_operations { expect killed is none }  // So no operation was left out.
-  killed is not none
-}
 
 // Kills a staging once it has made its hidden file, and returns that file's name.
 fn leave_leftover() -> Text {
-  for operation in 1..=max_file_operations {
-    _ = kill_at(operation, "stage new.conf")
-    if names().first_where(name => name.starts_with(".")) is some(name) { return name }
-  }
-
-  panic("a save makes a hidden file")
+  kill_until("stage new.conf", () => hidden_name() is not none)
+  hidden_name() else panic("it was just seen")
 }
+
+fn hidden_name() -> Text? { names().first_where(name => name.starts_with(".")) }
 
 test "wherever a command was killed, erase leaves nothing of the slot" with scenarios {
   commands = ["stage new.conf", "boot", "confirm 2", "rollback 2"]
-  (killed_step, operation) = (each(0..commands.size), each(1..=max_file_operations))
+  killed_step = each(0..commands.size)
   with_confirmed(() => {
     for command in commands[..killed_step] { expect profiles(command).exit_code == 0 }
-    if not kill_at(operation, commands[killed_step]) { return }
+    if not kill_anywhere(commands[killed_step]) { return }
 
     // This doesn't look at the store, since a status would sync it.
     (side, kept) = if profiles("erase b") == erased("b") {
@@ -85,10 +74,9 @@ test "a leftover that can't be removed is a file error, and the slot stays" with
 }
 
 test "an erase that's killed never leaves the slot empty with a copy beside it" with scenarios {
-  operation = each(1..=max_file_operations)
   with_trial(boots: 1, () => {
     _ = leave_leftover()
-    if not kill_at(operation, "erase b") { return }
+    if not kill_anywhere("erase b") { return }
     if each(true, false) { power_loss() }
     if status().contains("slot b: empty\n") { expect names() == ["slot-a"] }
   })
@@ -129,10 +117,10 @@ test "status tells of a killed staging's copy, until erase clears it" with scena
 
 test "wherever a command was killed, status tells of any file that it left" with scenarios {
   commands = ["stage new.conf", "boot", "confirm 2", "rollback 2", "erase b"]
-  (killed_step, operation) = (each(0..commands.size), each(1..=max_file_operations))
+  killed_step = each(0..commands.size)
   with_confirmed(() => {
     for command in commands[..killed_step] { expect profiles(command).exit_code == 0 }
-    if not kill_at(operation, commands[killed_step]) { return }
+    if not kill_anywhere(commands[killed_step]) { return }
     if each(true, false) { power_loss() }
 
     before = names()
@@ -145,11 +133,9 @@ test "wherever a command was killed, status tells of any file that it left" with
 
 test "whichever file call fails, status tells of a leftover, or warns that it can't tell"
     with scenarios {
-  call = each(0..=max_file_operations)
   with_confirmed(() => {
     _ = leave_leftover()
-    main_host().edit_disk(disk => { disk.failing_calls = [call] })
-    result = profiles("status")
+    result = fail_anywhere("status")
     if result.stderr.contains("there may be a hidden copy of some settings") {
       expect result.exit_code == 0
       expect result.stdout == "slot a: generation 1, confirmed\nslot b: empty\n"
@@ -158,8 +144,6 @@ test "whichever file call fails, status tells of a leftover, or warns that it ca
     } else {
       expect result.exit_code == 2 and result.stdout == "" and result.stderr.contains("\"dev/.\"")
     }
-
-    if call == max_file_operations { expect result.stderr == "" }  // So no call was left out.
   })
 }
 

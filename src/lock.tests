@@ -1,9 +1,9 @@
 // Another program holds the store's lock.
 import io
-import sim
 import server/scenarios { CommandResult, HostProcess, main_host, remove_file, start_command }
 import ./devices { on_new_device, with_trial }
-import ./helpers { boot, booted, confirm, plant, plant_confirmed, profiles, slot_files, stage }
+import ./helpers { boot, booted, confirm, plant, plant_confirmed, slot_files, stage }
+import ./interruptions { stall_anywhere }
 import ./slot { Trial }
 
 // The simulated disk takes a few milliseconds on top of the wait.
@@ -77,16 +77,11 @@ test "show and status share the lock with other readers" with scenarios {
   })
 }
 
-const max_file_operations = 30
-
 // Boots without the lock, and lets its holder change the slots at each point of that boot in turn.
 // The lock fails at once here, since each try during a wait would be one more point.
 fn boot_during(change: concurrent fn()) -> CommandResult {
   main_host().edit_disk(disk => { disk.has_flock = false })
-  operation = each(1..=max_file_operations)
-  (startup, changed) =
-    sim.pause_at_file_operation(operation, 1m, () => profiles("boot"), _ => change())
-  if operation == max_file_operations { expect changed is none }  // So no operation was left out.
+  (startup, _) = stall_anywhere("boot", change)
   startup
 }
 

@@ -1,10 +1,10 @@
 // Who may read the store's files.
 import file_details
 import io
-import sim
 import server/scenarios { CommandResult, main_host, run_command }
 import ./devices { on_new_device }
-import ./helpers { boot, confirm, stage }
+import ./helpers { boot, confirm, names, profiles, stage }
+import ./interruptions { kill_anywhere }
 
 fn under_umask(umask: Int, scene: fn()) {
   on_new_device(() => {
@@ -57,28 +57,14 @@ test "what was shared stays shared, and a slot that's made beside it is private"
   })
 }
 
-const max_file_operations = 60
-
 test "whatever a killed run leaves behind is private, even in a shared folder" with scenarios {
-  commands = ["dev stage -", "dev boot", "dev confirm 1", "dev stage -"]
-  (killed_step, operation) = (each(0..commands.size), each(1..=max_file_operations))
+  commands = ["stage new.conf", "boot", "confirm 1", "stage new.conf"]
+  killed_step = each(0..commands.size)
   under_umask(0o000, () => {
     main_host().run_function(() => io.make_folders("dev"))
     chmod("dev", 0o755)
-    for command in commands[..killed_step] {
-      expect run_command(command, input: "password=1").exit_code == 0
-    }
-
-    (_, killed) = sim.pause_at_file_operation(
-      operation,
-      1m,
-      () => run_command(commands[killed_step], input: "password=2"),
-      caller => sim.kill(caller),
-    )
-
-    if operation == max_file_operations { expect killed is none }  // So no operation was left out.
-    for name in main_host().run_function(() => io.list_names("dev")) {
-      expect mode("dev/{name}") == 0o600
-    }
+    for command in commands[..killed_step] { expect profiles(command).exit_code == 0 }
+    _ = kill_anywhere(commands[killed_step])
+    for name in names() { expect mode("dev/{name}") == 0o600 }
   })
 }

@@ -4,10 +4,10 @@ import sim
 import server/scenarios { CommandResult, main_host, write_file }
 import ./devices { with_confirmed }
 import ./helpers { profiles, refused, slot_files }
+import ./interruptions { stall_anywhere }
 
 const changed = "nothing was changed, because the profile changed while it was read"
 const size = 100_000
-const max_file_operations = 60
 
 // There's a confirmed profile, and new.conf is `size` copies of "o".
 fn with_file_to_rewrite(scene: fn()) {
@@ -19,9 +19,8 @@ fn with_file_to_rewrite(scene: fn()) {
 }
 
 // Stages new.conf, and makes the change just before one of that command's file operations.
-fn stage_during(operation: Int, change: concurrent fn()) -> CommandResult {
-  (result, _) =
-    sim.pause_at_file_operation(operation, 1m, () => profiles("stage new.conf"), _ => change())
+fn stage_during(change: concurrent fn()) -> CommandResult {
+  (result, _) = stall_anywhere("stage new.conf", change)
   result
 }
 
@@ -34,9 +33,8 @@ fn rewrite_in_place(new_size: Int) {
 }
 
 test "a file that's rewritten between two reads isn't staged as a mixture" with scenarios {
-  operation = each(1..=max_file_operations)
   with_file_to_rewrite(() => {
-    result = stage_during(operation, () => rewrite_in_place(size))
+    result = stage_during(() => rewrite_in_place(size))
     staged = profiles("show 2").stdout
     expect not (staged.has('o') and staged.has('n'))
     if result.exit_code != 0 { expect result == refused(changed) }
@@ -45,11 +43,10 @@ test "a file that's rewritten between two reads isn't staged as a mixture" with 
 
 test "however and whenever a file is rewritten, it's staged as it was or is, or else refused"
     with scenarios {
-  (new_size, operation) =
-    (each(1, size - 1, size, size + 1, 1_048_576), each(1..=max_file_operations))
+  new_size = each(1, size - 1, size, size + 1, 1_048_576)
   with_file_to_rewrite(() => {
     before = slot_files()
-    result = stage_during(operation, () => rewrite_in_place(new_size))
+    result = stage_during(() => rewrite_in_place(new_size))
     if result.exit_code == 0 {
       staged = profiles("show 2").stdout
       expect staged == "o".repeat(size) or staged == "n".repeat(new_size)
@@ -60,9 +57,8 @@ test "however and whenever a file is rewritten, it's staged as it was or is, or 
 }
 
 test "a file that's replaced by a rename is staged whole" with scenarios {
-  operation = each(1..=max_file_operations)
   with_file_to_rewrite(() => {
-    result = stage_during(operation, () => main_host().run_function(() => io.save("new.conf", "n")))
+    result = stage_during(() => main_host().run_function(() => io.save("new.conf", "n")))
     expect result.exit_code == 0
     expect profiles("show 2").stdout == "n" or profiles("show 2").stdout == "o".repeat(size)
   })

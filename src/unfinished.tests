@@ -2,6 +2,7 @@
 import server/scenarios { CommandResult, main_host }
 import ./devices { with_confirmed }
 import ./helpers { boot, plant_confirmed, profiles, slot_files }
+import ./interruptions { fail_anywhere }
 
 const hint = "profiles: the change may have been made, so check status\n"
 const sync_failure = "profiles: \"dev\": the system reported an error\n"
@@ -18,8 +19,6 @@ test "a staging whose last sync fails says that it may have staged" with scenari
     }
   })
 }
-
-const max_calls = 80
 
 // Passes the scene each command that changes a slot, once the store is ready for it.
 fn with_each_change(scene: fn(Str)) {
@@ -40,14 +39,9 @@ fn with_each_change(scene: fn(Str)) {
 }
 
 test "whichever file call fails, a command that has changed a slot never hides it" with scenarios {
-  call = each(0..=max_calls)
   with_each_change(command => {
     before = slot_files()
-    main_host().edit_disk(disk => { disk.failing_calls = [call] })
-    result = profiles(command)
-    calls_left = main_host().edit_disk(disk => replace(edit disk.failing_calls, []))
-    if call == max_calls { expect not calls_left.is_empty() }  // So no call was left out.
-
+    result = fail_anywhere(command)
     if result.stderr.ends_with(hint) {
       expect result.exit_code == 2 and result.stdout == ""
     } else {
