@@ -6,13 +6,14 @@ import ./messages
 import ./slot { BootLimit, Reason }
 import ./slots { Side, WayOut }
 import ./store
+import ./slot_files
 
 // A crash at startup would be costly, so indexes and conversions have to be proved safe.
 must only panic explicitly
 
 // A command reads the folder that it was given, and only after it has taken a lock. A boot reads it
 // even if the lock has failed.
-claim before store.load(folder) {
+claim before slot_files.load(folder) {
   last cli.read<Options> returned options
     and options.folder.path() == folder
     and (io.lock returned _ or (io.lock failed and options.command is :boot))
@@ -29,16 +30,16 @@ claim before io.lock(_, wait, _) {
 claim never uses Timer except [io.lock]
 
 // Nothing is written without the lock.
-claim before store.save(_, _) { io.lock returned _ }
+claim before slot_files.save(_, _) { io.lock returned _ }
 
 // A sync covers what the command reads only if it follows the lock, or else the read itself.
-claim before io.sync(_) { io.lock returned _ or store.load returned _ }
+claim before io.sync(_) { io.lock returned _ or slot_files.load returned _ }
 
 // A command writes at most once, to the folder that it read. Only a rollback that names the last
 // confirmed profile writes to that one's slot.
-claim before store.save(folder, write) {
-  store.save never called
-    and last store.load(folder) returned found
+claim before slot_files.save(folder, write) {
+  slot_files.save never called
+    and last slot_files.load(folder) returned found
     and (found.last_confirmed()?.side != write.side
       or (last cli.read<Options> returned options
         and options.command is :rollback(generation, _)
@@ -48,32 +49,32 @@ claim before store.save(folder, write) {
 
 // Only `erase` removes files, and only the slot that it names and leftovers. That never costs the
 // last confirmed profile, whose confirmation has first been made durable.
-claim before store.remove(folder, name) {
+claim before slot_files.remove(folder, name) {
   io.lock returned _
     and io.sync(folder) returned _
     and last cli.read<Options> returned options
     and options.command is :erase(side)
     and store.is_erased_with(name, side)
-    and last store.load(folder) returned found
+    and last slot_files.load(folder) returned found
     and slots.is_safe_to_erase(found, side)
 }
 
 // Files are changed in no other way.
 claim never uses files except [
   files.read,
-  store.save,
-  store.remove,
+  slot_files.save,
+  slot_files.remove,
   io.make_folders,
   io.lock,
   io.sync,
 ]
 
 // What's staged has 1 to 1,048,576 bytes. Other sizes are only saved to the slot that held them.
-claim before store.save(folder, write) {
+claim before slot_files.save(folder, write) {
   1 <= write.profile.settings.size <= 1_048_576
     or (last cli.read<Options> returned options
       and options.command is not :stage(_, _)
-      and last store.load(folder) returned found
+      and last slot_files.load(folder) returned found
       and found.at(write.side) is :holds(held)
       and held.settings == write.profile.settings)
 }
@@ -85,11 +86,11 @@ claim before io.make_folders(_, _) {
 
 // A profile is saved as confirmed only if it has been booted, and the command line asks to confirm
 // its generation.
-claim before store.save(folder, write) {
+claim before slot_files.save(folder, write) {
   if write.profile.state is :confirmed {
     last cli.read<Options> returned options
       and options.command is :confirm(generation)
-      and last store.load(folder) returned found
+      and last slot_files.load(folder) returned found
       and slots.has_been_tried(found, generation)
       and slots.confirms(found, write, generation)
   }
@@ -97,20 +98,20 @@ claim before store.save(folder, write) {
 
 // A profile is saved as rejected only if the command line asks to back out of its generation, and
 // however that write ends, the device has a confirmed profile to start.
-claim before store.save(folder, write) {
+claim before slot_files.save(folder, write) {
   if write.profile.state is :rejected(_) {
     last cli.read<Options> returned options
       and options.command is :reject(generation, _) | :rollback(generation, _)
       and write.profile.generation == generation
-      and last store.load(folder) returned found
+      and last slot_files.load(folder) returned found
       and found.at(write.side.other()) is :holds(kept)
       and slots.leaves_fallback(found, write, kept.generation)
   }
 }
 
 // Only staging writes over a rejected profile, so nothing else can revive it or change its reason.
-claim before store.save(folder, write) {
-  last store.load(folder) returned found
+claim before slot_files.save(folder, write) {
+  last slot_files.load(folder) returned found
     and last cli.read<Options> returned options
     and if found.at(write.side) is :holds(held) and held.state is :rejected(_) {
       options.command is :stage(_, _)
@@ -153,10 +154,10 @@ spec fn is_done(command: Command, output: [u8]) -> Bool {
     :confirm(generation) => store.confirm(_, generation) returned _
     :reject(generation, _) => store.back_out(_, :reject, generation, _) returned _
     :rollback(generation, _) => store.back_out(_, :rollback, generation, _) returned _
-    :erase(side) => store.erase(_, side) returned _ and store.save never called
-    :status => store.inspect returned _ and store.save never called
+    :erase(side) => store.erase(_, side) returned _ and slot_files.save never called
+    :status => store.inspect returned _ and slot_files.save never called
     :show(generation) => any store.show(_, shown) returned settings {
-      shown == generation and settings.value == output and store.save never called
+      shown == generation and settings.value == output and slot_files.save never called
     }
   }
 }
@@ -284,7 +285,7 @@ fn main() -> u8 {
   // may have changed it.
   claim if result != 0 {
     store.boot called
-      or not store.has_tried_to_change_a_slot()
+      or not slot_files.has_tried_to_change_a_slot()
       or io.write_stdout called
       or log("the change may have been made, so check status") called
   }
@@ -300,7 +301,7 @@ fn main() -> u8 {
     return match e {
       slots.Refusal(reason) => report_error(1, messages.refusal(reason))
       io.Error(reason) => report_error(2, "{reason}")
-      store.Unfinished(unfinished) => {
+      slot_files.Unfinished(unfinished) => {
         log("{unfinished.cause}")
         report_error(2, messages.may_have_changed)
       }

@@ -108,7 +108,7 @@ type Link = symbolic | symbolic_chain | hard
 test "however one slot is linked to the other, a trial falls back to the confirmed profile" {
   confirm("dev", try_out("good"))
   side = each(Side.all)
-  (file, link) = (slot_path("dev", side), slot_path("dev", side.other()))
+  (file, link) = (slot_files.slot_path("dev", side), slot_files.slot_path("dev", side.other()))
   if side is :b { io.rename(link, file) }
   target: Path = if side is :a { "slot-a" } else { "slot-b" }
   match each(Link.all) {
