@@ -2,6 +2,7 @@ import cli
 import io
 import system
 import ./generations { Generation }
+import ./leftovers
 import ./messages
 import ./slot { BootLimit, Reason }
 import ./slots { Side, WayOut }
@@ -139,7 +140,7 @@ claim before io.write_stdout(output) {
         or (last io.list_names(options.folder.path()) returned names
           and (output.ends_with(
             "a killed command left a hidden copy of some settings, which erase clears\n"
-          ) or every name in names { not store.is_leftover(name) }))
+          ) or every name in names { not leftovers.is_leftover(name) }))
     }
 }
 

@@ -1,8 +1,8 @@
 // Keeps the two slots in a folder. Each operation holds the folder's lock from its read to its
 // write, and returns only when what it wrote is durable.
-import file_trees
 import io
 import ./generations { Generation }
+import ./leftovers { Leftovers }
 import ./slot { BootLimit, Reason }
 import ./slot_files {
   Unfinished, check_apart, check_not_link, file_name, load, load_slot, remove, save,
@@ -187,7 +187,7 @@ fn finish_earlier_save(folder: Path) {
 pub fn erase(folder: Path, side: Side) {
   // It succeeds only once the slot's file is durably gone, and so is each leftover that it listed.
   claim if succeeds {
-    remove(folder, file_name(side)) returned _ and has_no_leftovers(folder)
+    remove(folder, file_name(side)) returned _ and leftovers.are_all_removed(folder)
   }
 
   // It tells of a confirmation only once that's durable.
@@ -208,28 +208,9 @@ pub fn erase(folder: Path, side: Side) {
   io.sync(folder)
 
   // The slot goes last, so that a run that's killed never leaves it empty with a copy beside it.
-  remove_leftovers(folder)
+  leftovers.remove_all(folder)
   remove(folder, file_name(side)) catch cause { fail Unfinished { cause } }
 }
-
-// The caller has the lock, so no save is under way. `file_changes.remove_temps` wouldn't do, since
-// it silently skips a file that it can't open, such as another user's.
-fn remove_leftovers(folder: Path) {
-  for name in io.list_names(folder) {
-    if is_leftover(name) { remove(folder, name) }
-  }
-}
-
-// A save that's killed may leave its hidden file behind. Either slot's counts, since the same
-// settings may have been staged to both.
-pub fn is_leftover(name: Str) -> Bool {
-  claim if result { name != "slot-a" and name != "slot-b" }
-
-  file_trees.is_unfinished(name) and Side.all.any(side => name.starts_with(".{file_name(side)}."))
-}
-
-// Whether the folder has a leftover, or else why it couldn't be listed.
-pub type Leftovers = absent | present | unknown(io.Error)
 
 pub data Inspection { found: Slots, leftovers: Leftovers, sync_failure: io.Error? }
 
@@ -240,12 +221,7 @@ pub fn inspect(folder: Path) -> Inspection {
 
   _lock = io.lock(lock_path(folder), shared: true)
   found = load(folder)
-  Inspection { found, leftovers: look_for_leftovers(folder), sync_failure: try_to_sync(folder) }
-}
-
-fn look_for_leftovers(folder: Path) -> Leftovers {
-  names = io.list_names(folder) catch e { return :unknown(e) }
-  if names.any(name => is_leftover(name)) { :present } else { :absent }
+  Inspection { found, leftovers: leftovers.look_in(folder), sync_failure: try_to_sync(folder) }
 }
 
 // This says nothing of the profile's state, so unlike `inspect`, it has nothing to make durable.
@@ -301,16 +277,9 @@ fn lock_path(folder: Path) -> Path { "{folder}/." }
 
 spec fn has_disk_failed() -> Bool { io.lock failed or io.sync failed or save failed }
 
-// Each leftover in the folder's latest listing has been removed.
-spec fn has_no_leftovers(folder: Path) -> Bool {
-  last io.list_names(folder) returned names and every name in names {
-    if is_leftover(name) { remove(folder, name) returned _ }
-  }
-}
-
 // The name is this slot's file, or else a leftover.
 pub spec fn is_erased_with(name: Str, side: Side) -> Bool {
-  name == file_name(side) or is_leftover(name)
+  name == file_name(side) or leftovers.is_leftover(name)
 }
 
 // The folder was synced, or else that was tried and there's a failure to warn of.
