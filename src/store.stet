@@ -1,13 +1,13 @@
-// Keeps the two slots in a folder. Each operation holds the folder's lock from its read to its
-// write, and returns only when what it wrote is durable.
+// The commands, carried out on the two slots in a folder. Each holds the folder's lock from its
+// read to its write, and returns only when what it wrote is durable. The exception is a boot that
+// can't take the lock, which reads without it and writes nothing.
 import io
 import ./generations { Generation }
 import ./leftovers { Leftovers }
 import ./slot { BootLimit, Reason }
-import ./slot_files {
-  Unfinished, check_apart, check_not_link, file_name, load, load_slot, remove, save,
-}
+import ./slot_files { Unfinished, check_apart, check_not_link, file_name, load, remove, save }
 import ./slots { Entry, Side, Slots, WayOut }
+import ./unlocked
 
 const boot_lock_wait = 5s
 
@@ -113,7 +113,7 @@ pub fn boot(folder: Path) -> Startup {
 
 // Counting a trial's boot needs the lock, so this only starts a confirmed profile.
 fn boot_unlocked(folder: Path, take lock_failure: io.Error) -> Startup {
-  found = load_unlocked(folder)
+  found = unlocked.load(folder)
   chosen = found.last_confirmed() else fail lock_failure
   Startup { found, chosen, lock_failure, sync_failure: try_to_sync(folder) }
 }
@@ -247,26 +247,6 @@ pub fn show(folder: Path, generation: Generation) -> Frozen<List<u8>> {
 fn try_to_sync(folder: Path) -> io.Error? {
   io.sync(folder) catch e { return e }
   none
-}
-
-// Whoever has the lock may confirm slot a and stage over slot b between the two reads, and then
-// neither would look confirmed. If slot b wasn't written meanwhile, the store held both at once.
-//
-// An erasure can bring slot b back to how it looked, whether empty or with a generation that's used
-// again. So before it reports that nothing is confirmed, this asks whether the folder changed too.
-fn load_unlocked(folder: Path) -> Slots {
-  loop {
-    folder_before = try_to_stat(folder)
-    before = load_slot(folder, :b).revision()
-    found = load(folder)
-    if found.b.revision() != before { continue }
-    if found.last_confirmed() is not none or try_to_stat(folder) == folder_before { return found }
-  }
-}
-
-// A boot goes on without this, since the slots may still be readable.
-fn try_to_stat(folder: Path) -> io.Stat? {
-  io.stat(folder) catch _ { none }
 }
 
 // This can only name a folder, so a lock never makes a file in place of a missing one. With just a
