@@ -2,6 +2,7 @@
 // read to its write, and returns only when what it wrote is durable. The exception is a boot that
 // can't take the lock, which reads without it and writes nothing.
 import io
+import ./durability { has_synced, try_to_sync }
 import ./generations { Generation }
 import ./leftovers { Leftovers }
 import ./slot { BootLimit, Reason }
@@ -27,11 +28,7 @@ pub fn stage(folder: Path, take settings: List<u8>, boots: BootLimit) -> Entry {
 
   io.make_folders(folder)
   _lock = io.lock(lock_path(folder))
-
-  // A confirmation that was killed may be visible but not yet durable. It has to be, before the
-  // profile that it superseded is overwritten.
-  io.sync(folder)
-
+  durability.sync_before_discarding(folder)
   found = load(folder)
   write = found.stage(settings, boots)
   check_apart(folder)
@@ -135,12 +132,9 @@ pub fn confirm(folder: Path, generation: Generation) {
   claim if fails slots.Refusal.rejected(_) { io.sync(folder) returned _ }
 
   _lock = io.lock(lock_path(folder))
-  change = load(folder).confirm(generation) catch slots.Refusal.rejected(_) {
-    io.sync(folder)  // Nobody is told of a rejection that a power cut could still undo.
-    fail slots.Refusal.rejected(generation)
-  }
-
-  if change is some(write) { save(folder, write) } else { finish_earlier_save(folder) }
+  found = load(folder)
+  change = durability.decide(folder, () => found.confirm(generation))
+  durability.save_or_finish(folder, change)
 }
 
 // Returns the generation that the next boot starts. It's safe to repeat after a kill or a failure.
@@ -168,19 +162,10 @@ pub fn back_out(
   }
 
   _lock = io.lock(lock_path(folder))
-  rejection = load(folder).back_out(way, generation, reason) catch slots.Refusal.confirmed(_) {
-    io.sync(folder)  // Nobody is told of a confirmation that a power cut could still undo.
-    fail slots.Refusal.confirmed(generation)
-  }
-
-  if rejection.write is some(write) { save(folder, write) } else { finish_earlier_save(folder) }
-
+  found = load(folder)
+  rejection = durability.decide(folder, () => found.back_out(way, generation, reason))
+  durability.save_or_finish(folder, rejection.write)
   rejection.fallback
-}
-
-// A repeat has nothing to save, but the run that did may have been killed before its own sync.
-fn finish_earlier_save(folder: Path) {
-  io.sync(folder) catch cause { fail Unfinished { cause } }
 }
 
 // It's safe to repeat this after a kill or a failure.
@@ -195,17 +180,10 @@ pub fn erase(folder: Path, side: Side) {
 
   _lock = io.lock(lock_path(folder))
   found = load(folder)
-  found.check_erasable(side) catch slots.Refusal.needed(_) {
-    io.sync(folder)  // Nobody is told of a confirmation that a power cut could still undo.
-    fail slots.Refusal.needed(side)
-  }
-
+  durability.decide(folder, () => found.check_erasable(side))
   check_apart(folder)
   if found.at(side) is not :empty { check_not_link(folder, side) }
-
-  // A confirmation that was killed may be visible but not yet durable. It has to be, before the
-  // profile that it superseded is removed.
-  io.sync(folder)
+  durability.sync_before_discarding(folder)
 
   // The slot goes last, so that a run that's killed never leaves it empty with a copy beside it.
   leftovers.remove_all(folder)
@@ -241,14 +219,6 @@ pub fn show(folder: Path, generation: Generation) -> Frozen<List<u8>> {
   entry.profile.settings
 }
 
-// The work of a command that was killed may be visible but not yet durable, so a boot or a status
-// syncs before it reports. Both have to work on a failing disk, so this returns the failure for
-// them to warn of.
-fn try_to_sync(folder: Path) -> io.Error? {
-  io.sync(folder) catch e { return e }
-  none
-}
-
 // This can only name a folder, so a lock never makes a file in place of a missing one. With just a
 // slash added, a folder that was written as `dev/.` would be an invalid path.
 fn lock_path(folder: Path) -> Path { "{folder}/." }
@@ -260,9 +230,4 @@ spec fn has_disk_failed() -> Bool { io.lock failed or io.sync failed or save fai
 // The name is this slot's file, or else a leftover.
 pub spec fn is_erased_with(name: Str, side: Side) -> Bool {
   name == file_name(side) or leftovers.is_leftover(name)
-}
-
-// The folder was synced, or else that was tried and there's a failure to warn of.
-spec fn has_synced(folder: Path, failure: io.Error?) -> Bool {
-  if failure is none { io.sync(folder) returned _ } else { io.sync(folder) failed }
 }
