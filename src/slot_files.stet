@@ -55,6 +55,11 @@ pub fn save(folder: Path, write: Entry) {
   io.save(path, slot.encode(write.profile)) catch cause { fail Unfinished { cause } }
 }
 
+pub fn remove_slot(folder: Path, side: Side) {
+  remove(folder, file_name(side)) catch cause { fail Unfinished { cause } }
+}
+
+// This doesn't fail with `Unfinished`, since it also removes leftovers, which changes no slot.
 pub fn remove(folder: Path, name: Str) {
   claim before io.remove(path, durable) { folder.inside(name) == path and durable }
   claim if succeeds { io.remove returned _ } else { io.remove failed }

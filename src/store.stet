@@ -6,7 +6,7 @@ import ./durability { has_synced, try_to_sync }
 import ./generations { Generation }
 import ./leftovers { Leftovers }
 import ./slot { BootLimit, Reason }
-import ./slot_files { Unfinished, check_apart, check_not_link, file_name, load, remove, save }
+import ./slot_files { check_apart, check_not_link, file_name, load, remove, save }
 import ./slots { Entry, Side, Slots, WayOut }
 import ./unlocked
 
@@ -34,8 +34,8 @@ pub fn stage(folder: Path, take settings: List<u8>, boots: BootLimit) -> Entry {
   check_apart(folder)
   save(folder, write)
 
-  // A boot keeps both slots in memory while it saves, so this does too. Then a profile that's too
-  // large to boot runs out of memory here, before it's written.
+  // A boot keeps both slots in memory while it saves, and isn't counted if it runs out. This keeps
+  // them until now too, so that no boot needs more memory than staging did (slow/memory.py).
   _ = take found
   write
 }
@@ -187,7 +187,7 @@ pub fn erase(folder: Path, side: Side) {
 
   // The slot goes last, so that a run that's killed never leaves it empty with a copy beside it.
   leftovers.remove_all(folder)
-  remove(folder, file_name(side)) catch cause { fail Unfinished { cause } }
+  slot_files.remove_slot(folder, side)
 }
 
 pub data Inspection { found: Slots, leftovers: Leftovers, sync_failure: io.Error? }
