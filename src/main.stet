@@ -6,6 +6,7 @@ import ./leftovers
 import ./messages
 import ./slot { BootLimit, Reason }
 import ./slots { Side, WayOut }
+import ./staging
 import ./store
 import ./slot_files
 
@@ -202,7 +203,7 @@ fn run(options: Options) -> List<u8> {
   folder = options.folder.path()
   match options.command {
     :stage(file, stage) => {
-      settings = read_settings(file)
+      settings = staging.read_settings(file)
       messages.staged(store.stage(folder, settings, stage.boots)).into_bytes()
     }
     :boot => run_boot(folder)
@@ -224,38 +225,6 @@ fn run(options: Options) -> List<u8> {
     }
     :show(generation) => store.show(folder, generation).value
   }
-}
-
-// This stops just past the limit, so input that never ends is refused too.
-fn read_settings(file: cli.FileOrDash) -> List<u8> {
-  settings = read_input(file, slots.max_staged_bytes) catch io.Error { reason: :too_large, .. } {
-    fail slots.Refusal.too_large
-  }
-
-  // That's what a pipe gives when the command before it has failed.
-  if settings.is_empty() { fail slots.Refusal.empty }
-  settings
-}
-
-fn read_input(source: cli.FileOrDash, max_bytes: Size) -> List<u8> {
-  path = source.path() else return io.stdin().read_all(max_bytes)
-  file = io.open(path)
-  before = file.stat()
-  if before.kind is not :file { return file.reader().read_all(max_bytes) }
-
-  // A change can also be what fails the read, which gives `busy` if the file has become shorter.
-  contents = file.reader().read_all(max_bytes) catch e {
-    if e.reason is :busy or has_changed(file, before) { fail slots.Refusal.changed }
-    fail e
-  }
-
-  if has_changed(file, before) { fail slots.Refusal.changed }
-  contents
-}
-
-fn has_changed(file: io.File, before: io.Stat) -> Bool {
-  now = file.stat()
-  now.size != before.size or now.modified != before.modified
 }
 
 // Standard output is for the settings alone, so the report goes to standard error.
@@ -300,6 +269,7 @@ fn main() -> u8 {
   options = cli.read<Options>("profiles") catch e { return cli.report(e) }
   output = run(options) catch e {
     return match e {
+      staging.Refusal(reason) => report_error(1, messages.staging_refusal(reason))
       slots.Refusal(reason) => report_error(1, messages.refusal(reason))
       io.Error(reason) => report_error(2, "{reason}")
       slot_files.Unfinished(unfinished) => {

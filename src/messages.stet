@@ -3,6 +3,7 @@ import io
 import ./generations { Generation }
 import ./slot { Profile }
 import ./slots { Entry, Refusal, Side, Slots }
+import ./staging
 import ./store { Inspection, Startup }
 
 pub const may_have_changed = "the change may have been made, so check status"
@@ -59,14 +60,19 @@ pub fn status(inspection: Inspection) -> Text {
   text
 }
 
+pub fn staging_refusal(reason: staging.Refusal) -> Text {
+  match reason {
+    :no_bytes => "nothing was changed, because the profile is empty"
+    :too_large =>
+      "nothing was changed, because the profile is larger than {staging.max_bytes} bytes"
+    :changed_while_read => "nothing was changed, because the profile changed while it was read"
+  }
+}
+
 pub fn refusal(reason: Refusal) -> Text {
   match reason {
     :unreadable(side, why) => "nothing was changed, because slot {side.name} can't be read: {why}"
     :same_file => "nothing was changed, because one slot is a link to the other"
-    :empty => "nothing was changed, because the profile is empty"
-    :too_large =>
-      "nothing was changed, because the profile is larger than {slots.max_staged_bytes} bytes"
-    :changed => "nothing was changed, because the profile changed while it was read"
     :nothing_to_boot => "there's no confirmed profile to boot"
     :not_on_trial(generation) => "generation {generation} isn't on trial"
     :never_booted(generation) => "generation {generation} hasn't been booted yet"

@@ -4,9 +4,10 @@ import io
 import system
 import ./slot { Slot }
 import ./slots { Entry, Side, Slots }
+import ./staging
 
 // This has room for the largest profile that can be staged, with its header and its state.
-const max_unchecked_bytes = slots.max_staged_bytes + 1024
+const max_unchecked_bytes = staging.max_bytes + 1024
 
 // A slot couldn't be saved or removed, or that couldn't be made durable. It may still have changed.
 pub data Unfinished { cause: io.Error }

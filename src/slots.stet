@@ -2,9 +2,6 @@
 import ./generations { Generation }
 import ./slot { BootLimit, Profile, Reason, Slot, Trial }
 
-// Only staging is limited, so that a larger profile that's already on a device still boots.
-pub const max_staged_bytes = 1_048_576
-
 pub type Side = a | b
 
 pub fn Side.other(self) -> Side {
@@ -24,9 +21,6 @@ pub data Rejection { write: Entry?, fallback: Generation }
 pub type Refusal =
   | unreadable(Side, reason: Text)
   | same_file
-  | empty
-  | too_large
-  | changed
   | nothing_to_boot
   | not_on_trial(Generation)
   | never_booted(Generation)
