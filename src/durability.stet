@@ -15,7 +15,7 @@ pub inline fn decide<T>(folder: Path, rule: fn() -> T fails Refusal) -> T {
 
 // These say that a profile has been rejected, or is the last confirmed one.
 fn tells_of_a_change(refusal: Refusal) -> Bool {
-  refusal is :rejected(_) | :confirmed(_) | :needed(_)
+  refusal is :was_rejected(_) | :needs_rollback(_) | :holds_last_confirmed(_)
 }
 
 // A confirmation has to be durable before the profile that it superseded is overwritten or removed.

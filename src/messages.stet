@@ -71,19 +71,20 @@ pub fn staging_refusal(reason: staging.Refusal) -> Text {
 
 pub fn refusal(reason: Refusal) -> Text {
   match reason {
-    :unreadable(side, why) => "nothing was changed, because slot {side.name} can't be read: {why}"
-    :same_file => "nothing was changed, because one slot is a link to the other"
+    :unreadable_slot(side, why) =>
+      "nothing was changed, because slot {side.name} can't be read: {why}"
+    :linked_slots => "nothing was changed, because one slot is a link to the other"
     :nothing_to_boot => "there's no confirmed profile to boot"
     :not_on_trial(generation) => "generation {generation} isn't on trial"
     :never_booted(generation) => "generation {generation} hasn't been booted yet"
-    :expired(generation) => "generation {generation} has expired, so stage it again"
-    :rejected(generation) => "generation {generation} was rejected, so stage it again"
-    :confirmed(generation) =>
+    :has_expired(generation) => "generation {generation} has expired, so stage it again"
+    :was_rejected(generation) => "generation {generation} was rejected, so stage it again"
+    :needs_rollback(generation) =>
       "generation {generation} is the last confirmed profile, so use rollback to withdraw it"
     :not_last_confirmed(generation) => "generation {generation} isn't the last confirmed profile"
     :no_fallback => "nothing was changed, because there's no confirmed profile to fall back to"
-    :not_found(generation) => "generation {generation} isn't in either slot"
-    :needed(side) =>
+    :in_neither_slot(generation) => "generation {generation} isn't in either slot"
+    :holds_last_confirmed(side) =>
       "nothing was changed, because slot {side.name} holds the last confirmed profile"
   }
 }

@@ -60,7 +60,7 @@ fn expect_taken_for_damage(command: Command, side: Side) {
       expect startup.chosen?.profile.settings.utf8_lossy() == "good"
     }
     :status => expect store.inspect("dev").found.at(side) == :damaged
-    :show => expect store.show("dev", 2) fails slots.Refusal.not_found(2)
+    :show => expect store.show("dev", 2) fails slots.Refusal.in_neither_slot(2)
     :confirm => expect store.confirm("dev", 2) fails slots.Refusal.not_on_trial(2)
     :reject => expect store.back_out("dev", :reject, 2, none) fails slots.Refusal.not_on_trial(2)
     :stage => expect store.stage("dev", "new".bytes, 1).side == side

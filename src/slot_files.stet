@@ -73,7 +73,9 @@ pub fn remove(folder: Path, name: Str) {
 pub fn check_apart(folder: Path) {
   claim succeeds == (io.is_same_file returned false)
 
-  if io.is_same_file(slot_path(folder, :a), slot_path(folder, :b)) { fail slots.Refusal.same_file }
+  if io.is_same_file(slot_path(folder, :a), slot_path(folder, :b)) {
+    fail slots.Refusal.linked_slots
+  }
 }
 
 // Removing a symbolic link would leave the settings in the file that it leads to.

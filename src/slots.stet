@@ -18,19 +18,20 @@ pub type WayOut = reject | rollback
 // The write that rejects a profile, or none if it already is, and what the next boot starts.
 pub data Rejection { write: Entry?, fallback: Generation }
 
+// Why a command can't be carried out on the slots as they are.
 pub type Refusal =
-  | unreadable(Side, reason: Text)
-  | same_file
+  | unreadable_slot(Side, reason: Text)
+  | linked_slots  // One slot's file is a link to the other's.
   | nothing_to_boot
   | not_on_trial(Generation)
   | never_booted(Generation)
-  | expired(Generation)
-  | rejected(Generation)
-  | confirmed(Generation)
+  | has_expired(Generation)
+  | was_rejected(Generation)
+  | needs_rollback(Generation)  // `reject` named the last confirmed profile.
   | not_last_confirmed(Generation)
   | no_fallback
-  | not_found(Generation)
-  | needed(Side)
+  | in_neither_slot(Generation)
+  | holds_last_confirmed(Side)  // `erase` named that profile's slot.
 
 pub fn Slots.at(self, side: Side) -> read Slot {
   match side {
@@ -95,8 +96,8 @@ pub fn Slots.find(self, generation: Generation) -> Entry? {
 
 // A slot that can't be read may hold the last confirmed profile.
 fn Slots.check_readable(self) {
-  if @a is :unreadable(reason) { fail Refusal.unreadable(:a, reason) }
-  if @b is :unreadable(reason) { fail Refusal.unreadable(:b, reason) }
+  if @a is :unreadable(reason) { fail Refusal.unreadable_slot(:a, reason) }
+  if @b is :unreadable(reason) { fail Refusal.unreadable_slot(:b, reason) }
 }
 
 // Returns the write that puts these settings on trial, in place of any earlier trial.
@@ -187,12 +188,15 @@ pub fn Slots.confirm(self, generation: Generation) -> Entry? {
 
   @check_readable()
   if @last_confirmed()?.profile.generation == generation { return none }
-  if @find(generation)?.profile.state is some(:rejected(_)) { fail Refusal.rejected(generation) }
+  if @find(generation)?.profile.state is some(:rejected(_)) {
+    fail Refusal.was_rejected(generation)
+  }
+
   var entry = @newest() else fail Refusal.not_on_trial(generation)
   if entry.profile.generation != generation { fail Refusal.not_on_trial(generation) }
   match entry.profile.state {
     :trial(trial) => if trial.boots_used == 0 { fail Refusal.never_booted(generation) }
-    :expired => fail Refusal.expired(generation)
+    :expired => fail Refusal.has_expired(generation)
     :confirmed | :rejected(_) => panic("those were dealt with above")
   }
 
@@ -236,7 +240,7 @@ pub fn Slots.back_out(
 fn Slots.entry_to_back_out(self, way: WayOut, generation: Generation) -> Entry {
   if @find(generation) is some(named) and named.profile.state is :rejected(_) { return named }
   if @last_confirmed() is some(last) and last.profile.generation == generation {
-    if way is :reject { fail Refusal.confirmed(generation) }
+    if way is :reject { fail Refusal.needs_rollback(generation) }
     return last
   }
 
@@ -252,7 +256,7 @@ pub fn Slots.check_erasable(self, side: Side) {
   claim if succeeds { is_safe_to_erase(self, side) }
 
   @check_readable()
-  if @last_confirmed()?.side == side { fail Refusal.needed(side) }
+  if @last_confirmed()?.side == side { fail Refusal.holds_last_confirmed(side) }
 }
 
 // The terms that the claims use.

@@ -39,5 +39,5 @@ test "a trial replaces the trial before it, or a damaged slot" {
 }
 
 test "nothing is staged beside a slot that can't be read" {
-  expect staged_at(confirmed(1), :unreadable("denied")) fails :unreadable(:b, "denied")
+  expect staged_at(confirmed(1), :unreadable("denied")) fails :unreadable_slot(:b, "denied")
 }

@@ -129,7 +129,7 @@ pub fn confirm(folder: Path, generation: Generation) {
   claim if fails { has_disk_failed() or Slots.confirm failed }
 
   // It tells of a rejection only once that's durable.
-  claim if fails slots.Refusal.rejected(_) { io.sync(folder) returned _ }
+  claim if fails slots.Refusal.was_rejected(_) { io.sync(folder) returned _ }
 
   _lock = io.lock(lock_path(folder))
   found = load(folder)
@@ -176,7 +176,7 @@ pub fn erase(folder: Path, side: Side) {
   }
 
   // It tells of a confirmation only once that's durable.
-  claim if fails slots.Refusal.needed(_) { io.sync(folder) returned _ }
+  claim if fails slots.Refusal.holds_last_confirmed(_) { io.sync(folder) returned _ }
 
   _lock = io.lock(lock_path(folder))
   found = load(folder)
@@ -215,7 +215,7 @@ pub fn show(folder: Path, generation: Generation) -> Frozen<List<u8>> {
   claim save never called
 
   _lock = io.lock(lock_path(folder), shared: true)
-  entry = load(folder).find(generation) else fail slots.Refusal.not_found(generation)
+  entry = load(folder).find(generation) else fail slots.Refusal.in_neither_slot(generation)
   entry.profile.settings
 }
 

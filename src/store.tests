@@ -58,7 +58,7 @@ test "erasing after an interrupted confirmation always leaves a confirmed profil
   before = Fs.changes_tried
   Disk.power_loss_after = each(0..max_changes)
   is_answered = {
-    erase("dev", side) catch slots.Refusal.needed(_) {}
+    erase("dev", side) catch slots.Refusal.holds_last_confirmed(_) {}
     true
   } catch _ {
     false
@@ -92,14 +92,14 @@ test "a slot is empty only if its file is missing" {
 
   Fs.files["dev/slot-b/stray"] = []
   expect load("dev").b is :unreadable(_)
-  expect stage("dev", "new".bytes, 1) fails slots.Refusal.unreadable(:b, _)
+  expect stage("dev", "new".bytes, 1) fails slots.Refusal.unreadable_slot(:b, _)
 }
 
 test "staging doesn't overwrite the confirmed profile that slot a links to" {
   confirm("dev", try_out("good"))
   io.rename("dev/slot-a", "dev/slot-b")
   file_details.make_symlink("slot-b", "dev/slot-a")
-  expect stage("dev", "risky".bytes, 1) fails slots.Refusal.same_file
+  expect stage("dev", "risky".bytes, 1) fails slots.Refusal.linked_slots
   expect confirmed_settings() == "good"
 }
 
@@ -148,7 +148,7 @@ test "a confirmation that a boot has relied on survives a power cut" {
 
 test "a confirmation that reject has told of survives a power cut" {
   generation = interrupt_confirmation()
-  _ = back_out("dev", :reject, generation, none) catch slots.Refusal.confirmed(_) {
+  _ = back_out("dev", :reject, generation, none) catch slots.Refusal.needs_rollback(_) {
     Disk.restart(each(0..10))
     expect confirmed_settings() == "better"
   }
@@ -170,7 +170,7 @@ test "a rejection that any command has told of, or relied on, survives a power c
   match each(Teller.all) {
     :repeat => expect back_out("dev", way, generation, none) == 1
     :status => expect inspect("dev").found == seen
-    :confirm => expect confirm("dev", generation) fails slots.Refusal.rejected(_)
+    :confirm => expect confirm("dev", generation) fails slots.Refusal.was_rejected(_)
     :boot => expect boot("dev").chosen?.profile.generation == 1
   }
 
