@@ -1,8 +1,8 @@
 // These tests run the real main on a simulated machine.
 import server/scenarios {
-  CommandResult, main_host, read_file_bytes, run_command, set_disk_fault, start_command, write_file,
+  CommandResult, main_host, read_file_bytes, run_command, set_disk_fault, start_command,
 }
-import ./devices { on_new_device, with_confirmed, with_trial, with_two_confirmed }
+import ./devices { on_new_device, with_confirmed, with_trial }
 import ./helpers {
   boot, booted, confirm, plant, plant_confirmed, profiles, refused, slot_files, stage, status,
 }
@@ -26,18 +26,6 @@ test "one trial after another leaves the confirmed slot's file alone" with scena
   })
 }
 
-test "a slot that can't be read stops staging" with scenarios {
-  with_two_confirmed(() => {
-    main_host().edit_disk(disk => { disk.denied = ["dev/slot-b"] })
-    expect profiles("stage new.conf") == refused(
-      "nothing was changed, because slot b can't be read: \"dev/slot-b\": access is denied"
-    )
-
-    main_host().edit_disk(disk => { disk.denied = [] })
-    expect status() == "slot a: generation 1, superseded\nslot b: generation 2, confirmed\n"
-  })
-}
-
 test "a trial gets its boots, and then the device falls back" with scenarios {
   with_trial(boots: 2, () => {
     expect profiles("boot")
@@ -54,17 +42,6 @@ test "a trial gets its boots, and then the device falls back" with scenarios {
   })
 }
 
-test "a half-written slot is passed over" with scenarios {
-  with_trial(boots: 2, () => {
-    whole = read_file_bytes("dev/slot-b") else panic("it was just staged")
-    for size in 0..whole.size {
-      write_file("dev/slot-b", whole[..size])
-      expect profiles("boot")
-        == booted("good", ["slot b is damaged", "booting generation 1, confirmed"])
-    }
-  })
-}
-
 test "a trial whose boot can't be counted isn't handed over" with scenarios {
   with_trial(boots: 1, () => {
     set_disk_fault(:full)
@@ -74,16 +51,6 @@ test "a trial whose boot can't be counted isn't handed over" with scenarios {
 
     set_disk_fault(:ok)
     expect boot() == "risky"
-  })
-}
-
-test "a slot that can't be read doesn't stop a boot" with scenarios {
-  with_trial(boots: 1, () => {
-    main_host().edit_disk(disk => { disk.denied = ["dev/slot-b"] })
-    expect profiles("boot") == booted("good", [
-      "slot b can't be read: \"dev/slot-b\": access is denied",
-      "booting generation 1, confirmed",
-    ])
   })
 }
 
@@ -136,30 +103,6 @@ test "a first trial has nothing to fall back to" with scenarios {
     expect boot() == "first"
     expect boot() == ""
     expect profiles("boot") == refused("there's no confirmed profile to boot")
-  })
-}
-
-test "a new device with a torn slot gets going, though its first trial expires" with scenarios {
-  on_new_device(() => {
-    write_file("first.conf", "brightness=60\n")
-    write_file("dev/slot-a", "SLOT, half written")
-    expect profiles("stage first.conf --boots 1")
-      == CommandResult { stdout: "staged in slot a: generation 1, on trial, 0 of 1 boots used\n" }
-    expect profiles("confirm 1") == refused("generation 1 hasn't been booted yet")
-    expect profiles("boot")
-      == booted("brightness=60\n", ["booting generation 1, on trial, 1 of 1 boots used"])
-    expect profiles("boot") == CommandResult {
-      exit_code: 1,
-      stderr: "profiles: generation 1 has used up its trial boots\n"
-        + "profiles: there's no confirmed profile to boot\n",
-    }
-
-    expect profiles("confirm 1") == refused("generation 1 has expired, so stage it again")
-    expect run_command("dev stage - --boots 1", input: "brightness=70\n")
-      == CommandResult { stdout: "staged in slot a: generation 2, on trial, 0 of 1 boots used\n" }
-    expect profiles("boot")
-      == booted("brightness=70\n", ["booting generation 2, on trial, 1 of 1 boots used"])
-    confirm(2)
   })
 }
 

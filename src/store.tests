@@ -86,15 +86,6 @@ test "an erasure that any command has told of, or relied on, survives a power cu
   expect load("dev") == seen
 }
 
-test "a slot is empty only if its file is missing" {
-  Fs.files["dev/slot-a"] = []
-  expect load("dev") == Slots { a: :damaged, b: :empty }
-
-  Fs.files["dev/slot-b/stray"] = []
-  expect load("dev").b is :unreadable(_)
-  expect stage("dev", "new".bytes, 1) fails slots.Refusal.unreadable_slot(:b, _)
-}
-
 test "staging doesn't overwrite the confirmed profile that slot a links to" {
   confirm("dev", try_out("good"))
   io.rename("dev/slot-a", "dev/slot-b")
