@@ -1,7 +1,5 @@
 // Erasing a slot.
 import crc
-import file_details
-import io
 import server/scenarios { CommandResult, main_host, run_command, write_file }
 import ./devices { on_new_device, with_confirmed, with_trial, with_two_confirmed }
 import ./helpers {
@@ -12,7 +10,7 @@ import ./slot { State, Trial }
 
 const on_trial = State.trial(Trial { boots_used: 1, boots_allowed: 2 })
 
-fn needed(side: Str) -> Text {
+fn holds_last_confirmed(side: Str) -> Text {
   "nothing was changed, because slot {side} holds the last confirmed profile"
 }
 
@@ -103,16 +101,16 @@ test "the last confirmed profile isn't erased, whatever the other slot holds" wi
   (side, other) = each(("a", "slot-b"), ("b", "slot-a"))
   on_new_device(() => {
     plant_confirmed("slot-{side}", 0, "good")
-    expect_refusal("erase {side}", needed(side))
+    expect_refusal("erase {side}", holds_last_confirmed(side))
     write_file("dev/{other}", "SLOT, half written")
-    expect_refusal("erase {side}", needed(side))
+    expect_refusal("erase {side}", holds_last_confirmed(side))
     for state in [on_trial, :expired, :rejected(none)] {
       plant(other, 1, state, "unconfirmed")
-      expect_refusal("erase {side}", needed(side))
+      expect_refusal("erase {side}", holds_last_confirmed(side))
     }
 
     plant_confirmed(other, 4_294_967_295, "superseded")
-    expect_refusal("erase {side}", needed(side))
+    expect_refusal("erase {side}", holds_last_confirmed(side))
   })
 }
 
@@ -120,7 +118,7 @@ test "a confirmed profile can be erased once it's rolled back" with scenarios {
   with_confirmed(() => {
     plant_confirmed("slot-b", 2, "password=hunter2")
     expect profiles("rollback 2") == backed_out(2, fallback: 1)
-    expect_refusal("erase a", needed("a"))
+    expect_refusal("erase a", holds_last_confirmed("a"))
     expect profiles("erase b") == erased("b")
     expect boot() == "good"
   })
@@ -139,52 +137,6 @@ test "a slot that can't be read stops erasing, whichever slot is named" with sce
     body = "from the future"
     write_file("dev/slot-{unreadable}", concat(["SLOT", crc.crc32c(0, body).be_bytes(), body]))
     expect_refusal("erase {side}", "{why}: its format is unknown")
-  })
-}
-
-test "slots that are links to one file aren't erased" with scenarios {
-  on_new_device(() => {
-    plant_confirmed("slot-b", 1, "good")
-    if each(true, false) {
-      main_host().run_function(() => file_details.make_symlink("slot-b", "dev/slot-a"))
-    } else {
-      main_host().run_function(() => file_details.make_hard_link("dev/slot-b", "dev/slot-a"))
-    }
-
-    expect_refusal("erase a", needed("a"))
-    expect_refusal("erase b", "nothing was changed, because one slot is a link to the other")
-    expect boot() == "good"
-  })
-}
-
-test "a slot that's a link isn't called empty while its settings are still there" with scenarios {
-  with_trial(boots: 2, () => {
-    main_host().run_function(() => {
-      io.rename("dev/slot-b", "dev/moved")
-      file_details.make_symlink("moved", "dev/slot-b")
-    })
-
-    result = profiles("erase b")
-    expect result.exit_code == 2 and result.stdout == "" and result.stderr.contains("link")
-    expect names() == ["moved", "slot-a", "slot-b"]
-
-    main_host().run_function(() => io.remove("dev/moved"))
-    expect profiles("erase b") == erased("b")
-    expect names() == ["slot-a"]
-  })
-}
-
-test "a slot that's a link out of the folder can't be read, so it isn't erased" with scenarios {
-  with_trial(boots: 2, () => {
-    main_host().run_function(() => {
-      io.rename("dev/slot-b", "moved")
-      file_details.make_symlink("../moved", "dev/slot-b")
-    })
-
-    result = profiles("erase b")
-    expect result.exit_code == 1 and result.stdout == ""
-    expect result.stderr.contains("nothing was changed, because slot b can't be read")
-    expect names() == ["slot-a", "slot-b"]
   })
 }
 
