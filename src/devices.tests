@@ -1,6 +1,6 @@
 // The states that a scenario starts from. Each helper runs the scene on a simulated machine that
 // has the real main installed, and a file new.conf that holds "new". The store is in dev/.
-import server/scenarios
+import server/scenarios { write_file }
 import ./helpers { boot, confirm, plant_confirmed, stage }
 import ./main
 
@@ -51,5 +51,17 @@ pub fn with_running_trial(scene: fn()) {
     stage("risky", boots: 2)
     expect boot() == "risky"
     scene()
+  })
+}
+
+pub type Erasable = trial | superseded | damaged
+
+// Goes on from `with_running_trial` until a slot holds this, and passes the scene that slot. The
+// other one has the last confirmed profile.
+pub fn ready_to_erase(held: Erasable, scene: fn(Str)) {
+  with_running_trial(() => {
+    if held is :superseded { confirm(3) }
+    if held is :damaged { write_file("dev/slot-a", "SLOT half written, password=hun") }
+    scene(if held is :superseded { "b" } else { "a" })
   })
 }

@@ -1,8 +1,8 @@
-// Another program holds the store's lock.
+// Another program holds the store's lock, or it can't be taken at all.
 import io
 import server/scenarios { CommandResult, HostProcess, main_host, remove_file, start_command }
 import ./devices { on_new_device, with_trial }
-import ./helpers { boot, booted, confirm, plant, plant_confirmed, slot_files, stage }
+import ./helpers { boot, booted, confirm, plant, plant_confirmed, profiles, slot_files, stage }
 import ./interruptions { stall_anywhere }
 import ./slot { Trial }
 
@@ -74,6 +74,34 @@ test "show and status share the lock with other readers" with scenarios {
   with_trial(boots: 1, () => {
     _lock = hold_lock(shared: true)
     expect start_command(each("dev status", "dev show 2")).wait_for_exit(1s) == 0
+  })
+}
+
+test "a store that can't be locked still boots the confirmed profile" with scenarios {
+  with_trial(boots: 1, () => {
+    before = slot_files()
+    main_host().edit_disk(disk => { disk.has_flock = false })
+    expect profiles("boot") == booted("good", [
+      "no trial can start, because the store couldn't be locked: \"dev/.\": the disk or system doesn't support that",
+      "booting generation 1, confirmed",
+    ])
+
+    expect profiles("stage new.conf").exit_code == 2
+    expect slot_files() == before
+
+    main_host().edit_disk(disk => { disk.has_flock = true })
+    expect boot() == "risky"
+  })
+}
+
+test "a store that can't be locked doesn't boot a trial, even with nothing else" with scenarios {
+  on_new_device(() => {
+    stage("first", boots: 1)
+    main_host().edit_disk(disk => { disk.has_flock = false })
+    expect profiles("boot") == CommandResult {
+      exit_code: 2,
+      stderr: "profiles: \"dev/.\": the disk or system doesn't support that\n",
+    }
   })
 }
 

@@ -1,4 +1,4 @@
-// These tests run the real main on a simulated machine.
+// Staging, booting and confirming a profile, and the command line.
 import server/scenarios {
   CommandResult, main_host, read_file_bytes, run_command, set_disk_fault, start_command,
 }
@@ -51,34 +51,6 @@ test "a trial whose boot can't be counted isn't handed over" with scenarios {
 
     set_disk_fault(:ok)
     expect boot() == "risky"
-  })
-}
-
-test "a store that can't be locked still boots the confirmed profile" with scenarios {
-  with_trial(boots: 1, () => {
-    before = slot_files()
-    main_host().edit_disk(disk => { disk.has_flock = false })
-    expect profiles("boot") == booted("good", [
-      "no trial can start, because the store couldn't be locked: \"dev/.\": the disk or system doesn't support that",
-      "booting generation 1, confirmed",
-    ])
-
-    expect profiles("stage new.conf").exit_code == 2
-    expect slot_files() == before
-
-    main_host().edit_disk(disk => { disk.has_flock = true })
-    expect boot() == "risky"
-  })
-}
-
-test "a store that can't be locked doesn't boot a trial, even with nothing else" with scenarios {
-  on_new_device(() => {
-    stage("first", boots: 1)
-    main_host().edit_disk(disk => { disk.has_flock = false })
-    expect profiles("boot") == CommandResult {
-      exit_code: 2,
-      stderr: "profiles: \"dev/.\": the disk or system doesn't support that\n",
-    }
   })
 }
 
