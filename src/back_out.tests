@@ -85,6 +85,25 @@ test "a rollback returns to the superseded profile, with no trial" with scenario
   })
 }
 
+test "a profile that's too loud is confirmed, rolled back, and can still be shown" with scenarios {
+  on_new_device(() => {
+    write_file("quiet.conf", "volume=5\n")
+    write_file("loud.conf", "volume=11")
+    expect profiles("stage quiet.conf")
+      == CommandResult { stdout: "staged in slot a: generation 1, on trial, 0 of 3 boots used\n" }
+    expect profiles("boot")
+      == booted("volume=5\n", ["booting generation 1, on trial, 1 of 3 boots used"])
+    confirm(1)
+    expect profiles("stage loud.conf --boots 1")
+      == CommandResult { stdout: "staged in slot b: generation 2, on trial, 0 of 1 boots used\n" }
+    expect profiles("boot")
+      == booted("volume=11", ["booting generation 2, on trial, 1 of 1 boots used"])
+    confirm(2)
+    expect profiles("rollback 2 --reason 'too loud'") == backed_out(2, fallback: 1)
+    expect profiles("show 2") == CommandResult { stdout: "volume=11" }
+  })
+}
+
 test "rollback refuses any generation but the last confirmed profile's" with scenarios {
   with_trial(boots: 2, () => {
     expect boot() == "risky"
