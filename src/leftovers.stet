@@ -23,6 +23,9 @@ pub fn look_in(folder: Path) -> Leftovers {
 // `file_changes.remove_temps` wouldn't do, since it silently skips a file that it can't open, such
 // as another user's.
 pub fn remove_all(folder: Path) {
+  claim if succeeds { are_all_removed(folder) }
+  claim remove(_, "slot-a") never called and remove(_, "slot-b") never called
+
   for name in io.list_names(folder) {
     if is_leftover(name) { remove(folder, name) }
   }
